@@ -1,0 +1,22 @@
+// What goes into a table: its languages, and its messages with their translations.
+
+// These limits come from the widths of the table's fields, in legacy/strtab.h.
+pub const max_languages = 255
+pub const max_number = 65_535
+pub const max_bank_size = 65_536
+pub const max_banks = 256
+
+pub type Number = Int where 1 <= it <= max_number
+pub type BankSize = Int where 1 <= it <= max_bank_size
+
+// A zero byte ends a string in the table, so a text can't have one.
+pub type Wording = Text where not it.has(0), "can't have a zero byte"
+
+// `fallback` is the position of an earlier language. Only the first language has none.
+pub data Language { tag: Text, fallback: Size? }
+
+// There's one translation for each language, which is none if it's missing. The first never is.
+pub data Message { number: Number, key: Text, translations: List<Wording?> }
+
+// The messages are in order of their numbers.
+pub data Catalog { bank_size: BankSize, languages: List<Language>, messages: List<Message> }

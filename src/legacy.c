@@ -1,0 +1,49 @@
+// The glue between legacy.stet and the old code in legacy/.
+// files: legacy
+// cc: -Ilegacy legacy/strtab_write.c
+#include <stdlib.h>
+#include "stet.h"
+#include "strtab.h"
+
+static StetOutcome legacy_write(int64_t bank_size, LanguageList languages, MessageList messages,
+                                StetOutcome ok(OldTable result)) {
+  struct strtab_language *old_languages = stet_allocate(languages.size * sizeof *old_languages);
+  for (size_t i = 0; i < languages.size; i++) {
+    Language language = languages.data[i];
+    old_languages[i].tag = language.tag.data;
+    old_languages[i].fallback = language.fallback.is_some ? (int)language.fallback.value : -1;
+  }
+
+  uint16_t *numbers = stet_allocate(messages.size * sizeof *numbers);
+  const char **texts = stet_allocate(messages.size * languages.size * sizeof *texts);
+  for (size_t i = 0; i < messages.size; i++) {
+    Message message = messages.data[i];
+    if (message.translations.size != languages.size) return fail_with_Refusal(Refusal_bad_source);
+    numbers[i] = (uint16_t)message.number;
+    for (size_t j = 0; j < languages.size; j++) {
+      TextOrNone text = message.translations.data[j];
+      texts[i * languages.size + j] = text.is_some ? text.value.data : NULL;
+    }
+  }
+
+  struct strtab_source source = {
+      .bank_size = (size_t)bank_size,
+      .language_count = languages.size,
+      .languages = old_languages,
+      .message_count = messages.size,
+      .numbers = numbers,
+      .texts = texts,
+  };
+  struct strtab_output output;
+  switch (strtab_write(&source, &output)) {
+    case STRTAB_OK: break;
+    case STRTAB_BAD_SOURCE: return fail_with_Refusal(Refusal_bad_source);
+    case STRTAB_TEXT_TOO_LONG: return fail_with_Refusal(Refusal_text_too_long);
+    case STRTAB_OUT_OF_BANKS: return fail_with_Refusal(Refusal_out_of_banks);
+    case STRTAB_OUT_OF_MEMORY: return stet_fail("the old writer ran out of memory");
+  }
+
+  Bytes bytes = stet_bytes(output.bytes, output.size);
+  free(output.bytes);
+  return ok((OldTable){.bytes = bytes, .bank_count = (int64_t)output.bank_count});
+}
