@@ -59,4 +59,11 @@ enum strtab_status {
  * string doesn't fit. It sets `output` only if it returns STRTAB_OK. */
 enum strtab_status strtab_write(const struct strtab_source *source, struct strtab_output *output);
 
+/* Returns the position of the language with this tag, or -1 if there's none or the table is bad. */
+int strtab_language(const uint8_t *table, size_t size, const char *tag);
+
+/* Returns a message's string, which points into the table. Returns NULL if there's no such message
+ * or language, if the table is bad, or if the string doesn't end in the bank where it starts. */
+const char *strtab_lookup(const uint8_t *table, size_t size, int language, uint16_t number);
+
 #endif

@@ -1,7 +1,8 @@
 // The glue between legacy.stet and the old code in legacy/.
 // files: legacy
-// cc: -Ilegacy legacy/strtab_write.c
+// cc: -Ilegacy legacy/strtab_write.c legacy/strtab_lookup.c
 #include <stdlib.h>
+#include <string.h>
 #include "stet.h"
 #include "strtab.h"
 
@@ -46,4 +47,39 @@ static StetOutcome legacy_write(int64_t bank_size, LanguageList languages, Messa
   Bytes bytes = stet_bytes(output.bytes, output.size);
   free(output.bytes);
   return ok((OldTable){.bytes = bytes, .bank_count = (int64_t)output.bank_count});
+}
+
+struct Device {
+  uint8_t *table;
+  size_t size;
+  size_t language_count;
+  int languages[];  // What strtab_language returned for each tag.
+};
+
+static Device *legacy_Device_load(Bytes table_bytes, LanguageList languages) {
+  Device *device = malloc(sizeof *device + languages.size * sizeof device->languages[0]);
+  uint8_t *table = malloc(table_bytes.size + 1);  // malloc(0) may return NULL.
+  if (!device || !table) abort();
+  if (table_bytes.size > 0) memcpy(table, table_bytes.data, table_bytes.size);
+  device->table = table;
+  device->size = table_bytes.size;
+  device->language_count = languages.size;
+  for (size_t i = 0; i < languages.size; i++) {
+    device->languages[i] = strtab_language(table, table_bytes.size, languages.data[i].tag.data);
+  }
+  return device;
+}
+
+static BytesOrNoneList legacy_Device_look_up(Device *self, int64_t number) {
+  BytesOrNone *found = stet_allocate(self->language_count * sizeof *found);
+  for (size_t i = 0; i < self->language_count; i++) {
+    const char *text = strtab_lookup(self->table, self->size, self->languages[i], (uint16_t)number);
+    if (text) found[i] = (BytesOrNone){true, {(const uint8_t *)text, strlen(text)}};
+  }
+  return (BytesOrNoneList){found, self->language_count};
+}
+
+static void legacy_free_Device(Device *self) {
+  free(self->table);
+  free(self);
 }

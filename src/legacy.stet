@@ -1,11 +1,19 @@
 // Calls the old C code in legacy/. legacy.c answers the port.
 
-import ./catalog { BankSize, Language, Message }
+import ./catalog { BankSize, Language, Message, Number }
 
 pub data OldTable { bytes: List<u8>, bank_count: Size }
 pub type Refusal = bad_source | text_too_long | out_of_banks
 
+// A table as a device holds it, with the languages that it will be asked for.
+pub foreign type Device
+
 pub port Legacy {
   write(bank_size: BankSize, languages: [Language], messages: [Message]) readonly -> OldTable
     fails Refusal
+
+  Device.load(table_bytes: [u8], languages: [Language]) readonly -> Device
+
+  // What the old lookup returns for each of those languages, or none where it finds nothing.
+  Device.look_up(self, number: Number) readonly -> List<List<u8>?>
 }

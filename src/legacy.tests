@@ -1,6 +1,6 @@
 // These tests call the real C code.
 
-import ./samples { english, english_and_german, message, numbered }
+import ./samples { english, english_and_german, message, numbered, shown }
 
 test "the old writer's table, byte for byte" {
   messages = [message(2, ["On", "An"]), message(300, ["OK", none])]
@@ -39,4 +39,40 @@ test "the old writer refuses a source that it can't follow" {
   expect Legacy.write(8, english(), [message(1, ["a", "b"])]) fails :bad_source
   expect Legacy.write(8, [Language { tag: "en", fallback: 0 }], []) fails :bad_source
   expect Legacy.write(8, [Language { tag: "a".repeat(16), fallback: none }], []) fails :bad_source
+}
+
+fn two_messages() -> List<u8> {
+  Legacy.write(8, english_and_german(), [
+    message(2, ["On", "An"]),
+    message(300, ["OK", none]),
+  ]).bytes
+}
+
+test "the lookup finds what the old writer wrote, and nothing else" {
+  expect shown(two_messages(), english_and_german(), 2) == ["On", "An"]
+  expect shown(two_messages(), english_and_german(), 300) == ["OK", "OK"]
+  expect shown(two_messages(), english(), each(1, 3, 299, 65_535)) == ["(nothing)"]
+  expect shown(two_messages(), [Language { tag: each("e", "eng"), fallback: none }], 2)
+    == ["(nothing)"]
+}
+
+test "the lookup refuses a string that runs into the next bank" {
+  var bytes = Legacy.write(4, english(), numbered(["abc", "d"])).bytes
+  expect bytes.ends_with(concat(["abc\0d\0", [0xff, 0xff]]))
+  bytes[bytes.size - 5] = 'x'
+  expect shown(bytes, english(), 1) == ["(nothing)"]
+  expect shown(bytes, english(), 2) == ["d"]
+}
+
+test "the lookup refuses a table that's cut short" {
+  bytes = two_messages()
+  for size in 0..bytes.size { expect shown(bytes[..size], english(), 2) == ["(nothing)"] }
+}
+
+test "a damaged table never gives a string that's larger than a bank" (position: u8, byte: u8) {
+  var bytes = two_messages()
+  bytes[Int(position) % bytes.size] = byte
+  for found in Device.load(bytes, english_and_german()).look_up(each(2, 300)) {
+    if found is some(text) { expect text.size < 8 }
+  }
 }

@@ -1,6 +1,7 @@
 // Catalogs that the tests share.
 
 import ./catalog { Language, Message, Number, Wording }
+import ./legacy { Device }
 
 pub fn english() -> List<Language> { [Language { tag: "en", fallback: none }] }
 
@@ -13,4 +14,11 @@ pub fn message(number: Number, translations: List<Wording?>) -> Message {
 // Messages in one language, numbered from 1.
 pub fn numbered(texts: [Text]) -> List<Message> {
   List.filled_by(texts.size, at => message(at + 1, [texts[at]]))
+}
+
+// What the old lookup finds for a number in each language, as text that's easy to compare.
+pub fn shown(table_bytes: [u8], languages: [Language], number: Number) -> List<Text> {
+  Device.load(table_bytes, languages).look_up(number).map(found => {
+    if found is some(bytes) { bytes.utf8_lossy() } else { "(nothing)" }
+  })
 }
