@@ -7,6 +7,12 @@ pub fn english() -> List<Language> { [Language { tag: "en", fallback: none }] }
 
 pub fn english_and_german() -> List<Language> { english() + [Language { tag: "de", fallback: 0 }] }
 
+// French falls back to English, and Austrian German to German.
+pub fn four_languages() -> List<Language> {
+  english_and_german()
+    + [Language { tag: "fr", fallback: 0 }, Language { tag: "de-AT", fallback: 1 }]
+}
+
 pub fn message(number: Number, translations: List<Wording?>) -> Message {
   Message { number, key: "m{number}", translations }
 }

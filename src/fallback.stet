@@ -1,0 +1,36 @@
+// Fills the gaps in a message's translations.
+
+import ./catalog { Language, Wording }
+
+// Returns the text that each language shows for a message.
+pub fn fill(languages: [Language], translations: [Wording?]) -> List<Str> {
+  require translations.size == languages.size
+  require every at in 0..languages.size {
+    if translations[at] is none { languages[at].fallback is some(earlier) and earlier < at }
+  }
+
+  claim result.size == languages.size
+
+  // A translator's work is never hidden by a fallback.
+  claim every at in 0..languages.size {
+    if translations[at] is some(own) { result[at] == own }
+  }
+
+  // A gap shows whatever the language's fallback shows, which may be its own fallback's text.
+  claim every at in 0..languages.size {
+    if translations[at] is none and languages[at].fallback is some(earlier) {
+      result[at] == result[earlier]
+    }
+  }
+
+  var texts = List<Str>()
+  for at, language in languages {
+    if translations[at] is some(own) {
+      texts.push(own)
+    } else {
+      texts.push(texts[language.fallback else panic("a language with a gap has a fallback")])
+    }
+  }
+
+  texts
+}
