@@ -1,0 +1,58 @@
+// The record of every number that has been given out. Nothing is ever removed from it, so a message
+// that's gone still holds its number.
+
+import ./catalog { Number, max_number }
+
+pub type Ledger { pub readonly numbers: Map<Text, Number> = Map(), pub readonly highest: Int = 0 }
+  claim 0 <= @highest <= max_number
+  claim every _, number in @numbers { number <= @highest }
+
+  // No two messages have the same number.
+  claim every key, number in @numbers {
+    every other_key, other_number in @numbers { key == other_key or number != other_number }
+  }
+
+pub data SharedNumber { number: Number, first_key: Text, second_key: Text }
+pub data OutOfNumbers { key: Text }
+
+pub fn Ledger.empty() -> Ledger { Ledger {} }
+
+pub fn Ledger.of(numbers: Map<Text, Number>) -> Ledger {
+  claim if succeeds { result.numbers == numbers }
+
+  var owners = Map<Number, Text>(), highest = 0
+  for key, number in numbers {
+    if owners.get(number) is some(first_key) {
+      fail SharedNumber { number, first_key, second_key: key }
+    }
+
+    owners[number] = key
+    highest = max(highest, number)
+  }
+
+  Ledger { numbers, highest }
+}
+
+// Whether every message that had a number still has the same one.
+pub spec fn keeps_numbers(earlier: Ledger, later: Ledger) -> Bool {
+  every key, number in earlier.numbers { later.numbers.get(key) == number }
+}
+
+// Returns the message's number, giving it one if it's new. A gap below the highest number isn't
+// used, since it may be a number that shipped before the ledger was started.
+pub fn Ledger.number_for(edit self, key: Str) -> Number {
+  claim keeps_numbers(old self, self)
+  claim fails == (not (old @numbers).has(key) and old @highest == max_number)
+  claim if succeeds { @numbers.get(key) == result }
+
+  // A number that has shipped is never given to a different message.
+  claim if succeeds {
+    every owner, shipped in old @numbers { (result == shipped) == (key == owner) }
+  }
+
+  if @numbers.get(key) is some(number) { return number }
+  next = Number.of(@highest + 1) else fail OutOfNumbers { key }
+  @numbers[key] = next
+  @highest = next
+  next
+}

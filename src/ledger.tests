@@ -1,0 +1,28 @@
+fn ledger_of(pairs: [(Text, Number)]) -> Ledger { Ledger.of(Map.of_pairs(pairs)) }
+
+test "numbers start at 1, and a message keeps its own" {
+  var ledger = Ledger.empty()
+  expect ledger.number_for("on") == 1
+  expect ledger.number_for("off") == 2
+  expect ledger.number_for("on") == 1
+}
+
+test "a new message goes above the highest number, and not in a gap" {
+  var ledger = ledger_of([("off", 90), ("on", 3)])
+  expect ledger.number_for("wait") == 91
+}
+
+test "a ledger that gives one number to two messages is refused" {
+  expect ledger_of([("on", 3), ("wait", 4), ("off", 3)]) fails SharedNumber {
+    number: 3,
+    first_key: "on",
+    second_key: "off",
+  }
+}
+
+test "the last number can be given out, and then only new messages are refused" {
+  var ledger = ledger_of([("on", 65_534)])
+  expect ledger.number_for("off") == 65_535
+  expect ledger.number_for("wait") fails OutOfNumbers { key: "wait" }
+  expect ledger.number_for("on") == 65_534
+}
