@@ -28,3 +28,14 @@ pub fn shown(table_bytes: [u8], languages: [Language], number: Number) -> List<T
     if found is some(bytes) { bytes.utf8_lossy() } else { "(nothing)" }
   })
 }
+
+// Generated texts have few letters, so that they often end alike. The longest has 8 bytes.
+pub table Letter | text: Str {
+  a              | "a"
+  b              | "b"
+  accented       | "é"
+}
+
+pub type Word = List<Letter> where it.size <= 4
+
+pub fn spelled(word: Word) -> Text { word.map(letter => letter.text).join("") }
