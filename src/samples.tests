@@ -1,6 +1,6 @@
 // Catalogs that the tests share.
 
-import ./catalog { Language, Message, Number, Wording }
+import ./catalog { Catalog, Language, Message, Number, Wording }
 import ./legacy { Device }
 
 pub fn english() -> List<Language> { [Language { tag: "en", fallback: none }] }
@@ -39,3 +39,19 @@ pub table Letter | text: Str {
 pub type Word = List<Letter> where it.size <= 4
 
 pub fn spelled(word: Word) -> Text { word.map(letter => letter.text).join("") }
+
+// A generated message in `four_languages`. `gap` is how many numbers are skipped before it.
+pub data Row { gap: u8, en: Word, de: Word?, fr: Word?, de_at: Word? }
+pub type Rows = List<Row> where it.size <= 60
+pub type SmallBank = Int where 9 <= it <= 40
+
+pub fn catalog_of(rows: Rows, bank_size: SmallBank) -> Catalog {
+  var messages = List<Message>(), number = 0
+  for row in rows {
+    number += Int(row.gap) + 1
+    words: List<Word?> = [row.en, row.de, row.fr, row.de_at]
+    messages.push(message(number, words.map(word => word.map(letters => spelled(letters)))))
+  }
+
+  Catalog { bank_size, languages: four_languages(), messages }
+}
