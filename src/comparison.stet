@@ -1,0 +1,60 @@
+// Checks a new table against the old writer's, by looking up every message in both with the old
+// code. The old writer gets the translations with their gaps, and follows the fallbacks by itself.
+
+import ./catalog { Catalog, Language, Message, Number }
+import ./legacy { Device, Legacy }
+
+// The old writer shares nothing, so it may need several tables for what fits in one of ours.
+pub type OldSize = one_table(bytes: Size, banks: Size) | several_tables(Size)
+
+// `expected` is from the old writer's table, and `found` is from the new one.
+pub data Mismatch { number: Number, key: Text, tag: Text, expected: List<u8>?, found: List<u8>? }
+
+fn compare_messages(
+  old_device: Device,
+  new_device: Device,
+  languages: [Language],
+  messages: [Message],
+) {
+  for message in messages {
+    expected = old_device.look_up(message.number)
+    found = new_device.look_up(message.number)
+    for at, language in languages {
+      if found[at] is none or found[at] != expected[at] {
+        fail Mismatch {
+          number: message.number,
+          key: message.key,
+          tag: language.tag,
+          expected: expected[at],
+          found: found[at],
+        }
+      }
+    }
+  }
+}
+
+// Every text in the catalog has to be shorter than a bank.
+pub fn compare(catalog: Catalog, new_table: [u8]) -> OldSize {
+  new_device = Device.load(new_table, catalog.languages)
+  var done = 0, part_size = catalog.messages.size, parts = 0
+  loop {
+    messages = catalog.messages[done..].first_items(part_size)
+    old_table = Legacy.write(catalog.bank_size, catalog.languages, messages) catch refusal {
+      // One message always fits, since there are more banks than languages.
+      if refusal is not :out_of_banks or messages.size <= 1 {
+        panic("the old writer refused a valid catalog: {refusal.name}")
+      }
+
+      part_size = messages.size / 2
+      continue
+    }
+
+    old_device = Device.load(old_table.bytes, catalog.languages)
+    compare_messages(old_device, new_device, catalog.languages, messages)
+    done += messages.size
+    parts += 1
+    if done < catalog.messages.size { continue }
+    if parts > 1 { return :several_tables(parts) }
+    return :one_table(bytes: old_table.bytes.size, banks: old_table.bank_count)
+  }
+}

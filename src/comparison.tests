@@ -1,0 +1,67 @@
+import ./samples { english, english_and_german, message, numbered }
+import ./string_table
+
+fn lid_and_door() -> Catalog {
+  messages = [message(1, ["Lid", "Deckel"]), message(7, ["Door", none])]
+  Catalog { bank_size: 12, languages: english_and_german(), messages }
+}
+
+// The old writer needs a bank for each of these 601 messages.
+fn too_much_for_the_old_writer() -> Catalog {
+  Catalog {
+    bank_size: 4,
+    languages: english(),
+    messages: numbered(List.filled(600, "abc") + ["xyz"]),
+  }
+}
+
+fn table_for(catalog: Catalog) -> List<u8> { string_table.write(catalog).bytes }
+
+test "tables that agree pass" {
+  expect compare(lid_and_door(), table_for(lid_and_door())) == :one_table(bytes: 85, banks: 2)
+  empty = Catalog { ..lid_and_door(), messages: [] }
+  expect compare(empty, table_for(empty)) == :one_table(bytes: 45, banks: 0)
+}
+
+test "a wrong byte is found, in any language" {
+  expect compare(
+    lid_and_door(),
+    table_for(lid_and_door()).replace("Deckel", "Dackel"),
+  ) fails Mismatch { number: 1, tag: "de", .. }
+  expect compare(lid_and_door(), table_for(lid_and_door()).replace("Door", "Moor")) fails Mismatch {
+    number: 7,
+    tag: "en",
+    ..,
+  }
+}
+
+test "a message that's missing from the new table is found" {
+  var shorter = lid_and_door()
+  _ = shorter.messages.pop()
+  expect compare(lid_and_door(), table_for(shorter)) fails Mismatch { number: 7, found: none, .. }
+}
+
+test "a fallback in place of a translation is found" {
+  var untranslated = lid_and_door()
+  untranslated.messages[0].translations[1] = none
+  expect compare(lid_and_door(), table_for(untranslated)) fails Mismatch {
+    number: 1,
+    tag: "de",
+    ..,
+  }
+}
+
+test "messages that only fit when shared are compared in parts" {
+  catalog = too_much_for_the_old_writer()
+  expect compare(catalog, table_for(catalog)) == :several_tables(5)
+}
+
+test "no message is skipped between the parts" {
+  number = each(1, 150, 151, 300, 301, 600, 601)
+  var changed = too_much_for_the_old_writer()
+  changed.messages[number - 1].translations[0] = "no"
+  expect compare(too_much_for_the_old_writer(), table_for(changed)) fails Mismatch {
+    number: found_at,
+    ..,
+  } and found_at == number
+}
