@@ -1,0 +1,84 @@
+import ./samples { four_languages }
+
+fn with_languages(languages: Str) -> Settings {
+  parse_settings(`{"bank_size": 8, "languages": [` + languages + `]}`)
+}
+
+fn read_pair(en: Str, de: Str) -> Catalog {
+  var ledger = Ledger.of(Map.of_pairs([("gone", 9), ("off", 4)]))
+  settings = with_languages(`{"tag": "en"}, {"tag": "de"}`)
+  read_catalog(settings, edit ledger, tag => copy (if tag == "en" { en } else { de }).bytes)
+}
+
+test "a language falls back to the first, unless it names another" {
+  listed = `{"tag": "en"}, {"tag": "de"}, {"tag": "fr"}, {"tag": "de-AT", "fallback": "de"}`
+  expect with_languages(listed).languages == four_languages()
+}
+
+test "fallbacks can't go in a circle, or to a language that isn't there" {
+  expect with_languages(
+    `{"tag": "en", "fallback": "de"}, {"tag": "de", "fallback": "en"}`
+  ) fails BadSettings { reason: "en falls back to de, which isn't listed before it" }
+  expect with_languages(`{"tag": "en"}, {"tag": "de", "fallback": "de"}`) fails BadSettings {
+    reason: "de falls back to de, which isn't listed before it",
+  }
+}
+
+test "settings that a table can't hold are refused" {
+  expect with_languages(`{"tag": "en"}, {"tag": "en"}`) fails BadSettings {
+    reason: "en is listed twice",
+  }
+
+  languages = each(
+    "",
+    `{"tag": ""}`,
+    `{"tag": "../en"}`,
+    `{"tag": "sixteen-letters-"}`,
+    `{"tag": "en", "falback": "de"}`,
+  )
+  expect with_languages(languages) fails BadSettings { .. }
+}
+
+test "a bank has 1 to 65,536 bytes, and there are up to 255 languages" {
+  languages = List.filled_by(256, at => `{"tag": "l` + "{at}" + `"}`)
+  expect with_languages(languages[..255].join(",")).languages.size == 255
+  expect with_languages(languages.join(",")) fails BadSettings { .. }
+  template = `{"bank_size": SIZE, "languages": [{"tag": "en"}]}`
+  expect parse_settings(template.replace("SIZE", "65536")).bank_size == 65_536
+  expect parse_settings(template.replace("SIZE", each("0", "65537"))) fails BadSettings { .. }
+}
+
+test "messages get the ledger's numbers, and their gaps are kept" {
+  catalog = read_pair(`{"on": "On", "off": "Off", "end": "."}`, `{"end": "", "on": "An"}`)
+  expect catalog.messages == [
+    Message { number: 4, key: "off", translations: ["Off", none] },
+    Message { number: 10, key: "on", translations: ["On", "An"] },
+    Message { number: 11, key: "end", translations: [".", ""] },
+  ]
+}
+
+test "a text has to fit in a bank with its zero byte" {
+  expect read_pair(`{"on": "1234567"}`, `{}`).messages.size == 1
+  expect read_pair(`{"on": "On"}`, `{"on": "üüüü"}`) fails BadTranslations {
+    tag: "de",
+    reason: `"on" takes 9 bytes, and a bank holds 8`,
+  }
+}
+
+test "a translation of an unknown key is refused" {
+  expect read_pair(`{"on": "On"}`, `{"om": "An"}`) fails BadTranslations {
+    tag: "de",
+    reason: `"om" isn't a message, since en doesn't have it`,
+  }
+}
+
+test "a zero byte, a repeated key or anything but text is refused" {
+  de = each(
+    `{"on": "A\u0000n"}`,
+    `{"on": "An", "on": "Ein"}`,
+    `{"on": null}`,
+    `{"on": "\ud800"}`,
+    "",
+  )
+  expect read_pair(`{"on": "On"}`, de) fails BadTranslations { tag: "de", .. }
+}
