@@ -1,7 +1,9 @@
 // The record of every number that has been given out. Nothing is ever removed from it, so a message
 // that's gone still holds its number.
 
+import json
 import ./catalog { Number, max_number }
+import ./json_errors
 
 pub type Ledger { pub readonly numbers: Map<Text, Number> = Map(), pub readonly highest: Int = 0 }
   claim 0 <= @highest <= max_number
@@ -12,6 +14,7 @@ pub type Ledger { pub readonly numbers: Map<Text, Number> = Map(), pub readonly 
     every other_key, other_number in @numbers { key == other_key or number != other_number }
   }
 
+pub data Unreadable { reason: Text }
 pub data SharedNumber { number: Number, first_key: Text, second_key: Text }
 pub data OutOfNumbers { key: Text }
 
@@ -56,3 +59,14 @@ pub fn Ledger.number_for(edit self, key: Str) -> Number {
   @highest = next
   next
 }
+
+// The file is a JSON object that gives each key's number.
+pub fn Ledger.parse(contents: [u8]) -> Ledger {
+  numbers = json.decode_saved<Map<Text, Number>>(contents) catch e {
+    fail Unreadable { reason: json_errors.describe(e) }
+  }
+
+  Ledger.of(numbers)
+}
+
+pub fn Ledger.file_contents(self) -> Text { json.pretty(json.encode(@numbers)) + "\n" }

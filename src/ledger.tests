@@ -26,3 +26,14 @@ test "the last number can be given out, and then only new messages are refused" 
   expect ledger.number_for("wait") fails OutOfNumbers { key: "wait" }
   expect ledger.number_for("on") == 65_534
 }
+
+test "a ledger reads back from its file" (keys: List<Text>) {
+  var ledger = Ledger.empty()
+  for key in keys { _ = ledger.number_for(key) }
+  expect Ledger.parse(ledger.file_contents()) == ledger
+}
+
+test "a damaged file is refused, and not taken for an empty ledger" {
+  contents = each("", `{"on": 1`, `{"on": 1, "on": 2}`, `{"on": 0}`, `{"on": 65536}`, "null", "[]")
+  expect Ledger.parse(contents) fails Unreadable { .. }
+}

@@ -3,6 +3,7 @@
 
 import json { Json }
 import ./catalog { BankSize, Catalog, Language, Message, Wording, max_languages }
+import ./json_errors
 import ./ledger { Ledger, keeps_numbers }
 
 const tag_letters = ascii_set_where(c => c is 'a'..='z' | 'A'..='Z' | '0'..='9' | '-' | '_')
@@ -36,7 +37,10 @@ fn find_fallback(listed: ListedLanguage, earlier: [Language]) -> Size? {
 }
 
 pub fn parse_settings(contents: [u8]) -> Settings {
-  file = json.decode_strict<SettingsFile>(contents) catch e { fail BadSettings { reason: "{e}" } }
+  file = json.decode_strict<SettingsFile>(contents) catch e {
+    fail BadSettings { reason: json_errors.describe(e) }
+  }
+
   var languages = List<Language>()
   for listed in file.languages {
     if languages.any(language => language.tag == listed.tag) {
@@ -51,7 +55,7 @@ pub fn parse_settings(contents: [u8]) -> Settings {
 
 fn parse_translations(tag: Str, contents: [u8], bank_size: BankSize) -> Map<Text, Wording> {
   texts = json.decode_strict<Map<Text, Wording>>(contents) catch e {
-    fail BadTranslations { tag, reason: "{e}" }
+    fail BadTranslations { tag, reason: json_errors.describe(e) }
   }
 
   for key, text in texts {

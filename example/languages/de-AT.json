@@ -1,0 +1,3 @@
+{
+  "add_cream": "Obers zugeben"
+}
