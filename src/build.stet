@@ -14,6 +14,8 @@ pub const table_name = "strings.bin"
 pub const unchecked_name = "strings.bin.unchecked"
 
 pub data NoLedger {}
+pub data NotATable {}
+pub data UnrecordedNumber { number: Int }
 
 // A missing ledger isn't an empty one, since starting again would give out shipped numbers.
 fn load_ledger(folder: Path) -> Ledger {
@@ -22,6 +24,17 @@ fn load_ledger(folder: Path) -> Ledger {
   }
 
   Ledger.parse(contents)
+}
+
+// The table that's about to be replaced shows which numbers are in use. If the ledger lacks one,
+// as after a bad merge or a takeover from the old writer, a new message might be given it.
+fn check_against_last_table(folder: Path, ledger: Ledger) {
+  bytes = io.read("{folder}/{table_name}") catch io.Error { reason: :missing, .. } { return }
+  in_use = string_table.numbers_in(bytes) else fail NotATable {}
+  recorded = Set.of(ledger.numbers.values().map(number => Int(number)))
+  for number in in_use {
+    if not recorded.has(number) { fail UnrecordedNumber { number } }
+  }
 }
 
 fn save_ledger(folder: Path, ledger: Ledger) {
@@ -53,6 +66,7 @@ pub fn run(folder: Path) {
   _lock = io.lock("{folder}/")
   settings = sources.parse_settings(io.read("{folder}/{settings_name}"))
   var ledger = load_ledger(folder)
+  check_against_last_table(folder, ledger)
   catalog =
     sources.read_catalog(settings, edit ledger, tag => io.read("{folder}/languages/{tag}.json"))
   written = string_table.write(catalog)

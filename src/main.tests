@@ -137,3 +137,23 @@ test "a table that fails the comparison doesn't replace the last good one" with 
     expect on_device(2) == ["open", "offen"]
   })
 }
+
+test "taking over from the old writer needs all of its numbers, and keeps them" with scenarios {
+  with_tool(() => {
+    shipped = [samples.message(20, ["Lid open", none]), samples.message(21, ["Descale", none])]
+    write_file("ui/strings.bin", Legacy.write(16, english_and_german(), shipped).bytes)
+    write_file("ui/numbers.json", `{"lid": 20}`)
+    expect_refusal("strings.bin has message 21, which has to be added to numbers.json")
+
+    write_file("ui/numbers.json", `{"lid": 20, "descale": 21}`)
+    expect run_command("ui").exit_code == 0
+    expect [20, 21, 22].map(number => on_device(number)[0]) == ["Lid open", "(nothing)", "open"]
+  })
+}
+
+test "a file that isn't a table isn't replaced" with scenarios {
+  with_tool(() => {
+    write_file("ui/strings.bin", "some other firmware image")
+    expect_refusal("strings.bin isn't a string table, so it wasn't replaced")
+  })
+}

@@ -5,6 +5,7 @@ import ./catalog { Catalog }
 import ./fallback
 
 const magic = "STRT"
+const header_size = 13
 const tag_size = 16
 const padding: u8 = 0xff
 
@@ -64,4 +65,15 @@ pub fn write(catalog: Catalog) -> StringTable {
     unshared_bytes: entries.text_of_entry.sum(text => entries.texts[text].size + 1),
     distinct_bytes: entries.texts.sum(text => text.size + 1),
   }
+}
+
+// Returns the message numbers in a table from either writer, or none if it isn't a table.
+pub fn numbers_in(bytes: [u8]) -> List<Int>? {
+  if not bytes.starts_with(magic) { return none }
+  message_count = Int(try bytes.le16(10))
+  language_count = Int(try bytes.get(12))
+  numbers_at = header_size + language_count * tag_size
+  var numbers = List<Int>()
+  for at in 0..message_count { numbers.push(try bytes.le16(numbers_at + 2 * at)) }
+  numbers
 }

@@ -48,3 +48,15 @@ test "the table never has more banks than the old writer's" (rows: Rows, bank_si
   old_table = Legacy.write(bank_size, catalog.languages, catalog.messages)
   expect write(catalog).used_by_bank.size <= old_table.bank_count
 }
+
+test "the numbers are read back from either writer's table" (rows: Rows, bank_size: SmallBank) {
+  catalog = catalog_of(rows, bank_size)
+  numbers = catalog.messages.map(each => Int(each.number))
+  expect numbers_in(write(catalog).bytes) == numbers
+  expect numbers_in(Legacy.write(bank_size, catalog.languages, catalog.messages).bytes) == numbers
+}
+
+test "no numbers are read from a file that ends before they do" {
+  bytes = Legacy.write(8, english(), numbered(["a", "b"])).bytes
+  expect numbers_in(bytes[..each(0..33)]) is none
+}
