@@ -1,5 +1,8 @@
 // These tests run the real main, and the real C code, on a simulated machine.
-import server/scenarios { CommandResult, read_file, read_file_bytes, run_command, write_file }
+import server/scenarios {
+  CommandResult, check_all_or_nothing, check_concurrent, read_file, read_file_bytes, run_command,
+  write_file,
+}
 import ./legacy { Legacy }
 import ./samples { english_and_german, shown }
 
@@ -155,5 +158,24 @@ test "a file that isn't a table isn't replaced" with scenarios {
   with_tool(() => {
     write_file("ui/strings.bin", "some other firmware image")
     expect_refusal("strings.bin isn't a string table, so it wasn't replaced")
+  })
+}
+
+test "two builds at once act as if one ran after the other" with scenarios {
+  with_tool(() => check_concurrent("ui", "ui"))
+}
+
+fn build_and_add_a_message() {
+  expect run_command("ui").exit_code == 0
+  write_file("ui/languages/en.json", `{"stop": "Stop", "open": "open"}`)
+}
+
+// The ledger may be ahead of the table, since it's saved first. If it were ever behind, or damaged,
+// the run that finishes the work would be refused.
+test "after a kill, a power cut or a disk error, the table is the old one or the new"
+    with scenarios {
+  with_tool(() => {
+    build_and_add_a_message()
+    check_all_or_nothing("ui", ignored_files: ["ui/numbers.json", "ui/strings.bin.unchecked"])
   })
 }
