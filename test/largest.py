@@ -1,0 +1,65 @@
+#!/usr/bin/env python3
+"""Builds a table with every message number and nearly all of its 256 banks of 64 KiB, and then
+reads it back with a reader that shares no code with the program or with the old lookup.
+
+LANGUAGES sets how many languages there are. slow/ runs this with the most that a table can have.
+"""
+import json
+import os
+import random
+import struct
+import subprocess
+
+MESSAGES = 65535
+BANK_SIZE = 65536
+LANGUAGES = int(os.environ.get("LANGUAGES", 12))
+tags = [f"l{at}" for at in range(LANGUAGES)]
+
+
+def translations(language):
+    """The first language fills the banks. The others have endings of its texts, and gaps."""
+    rng = random.Random(language)
+    if language == 0:
+        return {f"m{at}": rng.randbytes(rng.randrange(10, 244)).hex() for at in range(MESSAGES)}
+    return {
+        key: text[-rng.randrange(1, 20):] for key, text in originals.items() if rng.random() < 0.9
+    }
+
+
+def write_json(name, value):
+    with open(f"ui/{name}", "w") as file:
+        json.dump(value, file)
+
+
+originals = translations(0)
+os.makedirs("ui/languages")
+listed = [{"tag": tags[0]}] + [{"tag": tag, "fallback": last} for last, tag in zip(tags, tags[1:])]
+write_json("strtab.json", {"bank_size": BANK_SIZE, "languages": listed})
+write_json("numbers.json", {})
+for language, tag in enumerate(tags):
+    write_json(f"languages/{tag}.json", translations(language))
+
+report = subprocess.run([os.environ["PROGRAM"], "ui"], check=True, stdout=subprocess.PIPE).stdout
+assert f"Checked {MESSAGES:,} messages in {LANGUAGES} languages".encode() in report
+
+with open("ui/strings.bin", "rb") as file:
+    table = file.read()
+magic, bank_size, bank_count, messages, languages = struct.unpack_from("<4sIHHB", table)
+assert (magic, bank_size, messages, languages) == (b"STRT", BANK_SIZE, MESSAGES, LANGUAGES)
+numbers_at = 13 + 16 * LANGUAGES
+places_at = numbers_at + 2 * MESSAGES
+banks_at = places_at + 3 * MESSAGES * LANGUAGES
+assert len(table) == banks_at + bank_count * BANK_SIZE
+assert struct.unpack_from(f"<{MESSAGES}H", table, numbers_at) == tuple(range(1, MESSAGES + 1))
+
+# Only the first language's texts take space, and here they pack into the fewest banks possible.
+assert bank_count == -(-sum(len(text) + 1 for text in originals.values()) // BANK_SIZE) >= 250
+
+banks = [table[banks_at + at * BANK_SIZE:][:BANK_SIZE] for at in range(bank_count)]
+shown = {}
+for language in range(LANGUAGES):
+    shown.update(translations(language))  # Each language falls back to the one before it.
+    for message, text in enumerate(shown.values()):
+        place = places_at + 3 * (message * LANGUAGES + language)
+        bank, offset = struct.unpack_from("<BH", table, place)
+        assert banks[bank].startswith(text.encode() + b"\0", offset), (message + 1, language)
