@@ -8,6 +8,8 @@
   it's given out.
 - **Does the old writer use fallbacks?** The two tables could only agree if it does. It follows the
   fallbacks with its own code and stores a copy, so the comparison checks the command's choice too.
+- **What if the tables differ, when the new one has already been output?** It's output under another
+  name, and only takes the last good table's place after the comparison.
 - **What if only sharing makes the messages fit?** The old writer can't write that table, so it
   writes the messages in several parts, and the new table is compared with each.
 
@@ -18,3 +20,18 @@
 4. A translation is always shown if there is one, even an empty one. Only a missing one falls back.
 5. Messages that fitted with the old writer still fit, in no more banks than it used.
 6. A build that fails or is cut off leaves the last good table in place.
+
+## Other rules
+- New messages are numbered from above the highest number in the ledger, in the order of the first
+  language's file. A gap in the numbers is never filled.
+- A missing numbers.json or language file is refused, and never taken for an empty one.
+- A key that the first language doesn't have is refused in the others, so a message has to be removed
+  from every file. A repeated key, a `null` and an unknown setting are refused too.
+- A text is stored as its UTF-8 bytes, unchanged. It can't have a zero byte, and has to be at least
+  one byte shorter than a bank.
+- A tag is 1 to 15 ASCII letters, digits, hyphens or underscores, and its case matters.
+- If strings.bin isn't a table, or has a number that the ledger lacks, the build is refused.
+- A refused build changes no file. One that fails later may have recorded new numbers, and may leave
+  strings.bin.unchecked behind for the next build to replace.
+- A second build of the same folder waits for the first.
+- The same input always gives the same table.
