@@ -30,12 +30,13 @@ becomes strings.bin once the two agree.
 
 ## What's proved
 - A message that's in the ledger keeps its number, and no other message is given that number. The
-  ledger that's saved has all that the one that was read had, and it's saved before any table is.
+  ledger that's handed over to be saved has every number that was read, and that step comes before
+  the one that saves a table.
 - When a message's gaps are filled, a language that has a translation keeps it, and one that doesn't
   gets what its fallback shows.
 - In the packed banks, each string is whole at the place that it's given, with its zero byte, inside
   one bank. No bank is larger than the bank size, and there are at most 256.
-- strings.bin is only replaced after the comparison has passed.
+- The step that replaces strings.bin only runs after the comparison has passed.
 
 ## What's checked on every run
 The saved table is read back, and the old lookup has to return the same bytes from it and from the
@@ -43,7 +44,7 @@ old writer's, for every message in every language. That covers turning the banks
 bytes, which isn't proved. The old writer follows the fallbacks with its own code.
 
 ## What's only tested
-- The C code, the comparison itself, the report, and reading and writing the JSON files. Both writers
+- The C code, the comparison itself, the report, and reading and writing the files. Both writers
   get their texts and numbers from the same reader, so the comparison wouldn't show a fault in it.
 - That every ending that can be shared is, and that packing never takes more banks than the old
   writer does. It may take more than the fewest possible.

@@ -72,6 +72,8 @@ fn pack_in_order(texts: [Str], hosts: [Size], order: [Size], bank_size: BankSize
   var places = List<Place>()
   for at, host in hosts {
     invariant places.size == at
+
+    // A text ends where its host does, so it's in the same bank and has the same zero byte.
     invariant every done in 0..at { holds(banks, places[done], texts[done].bytes) }
 
     start = stored[host] else panic("every host is in the order")
