@@ -1,10 +1,11 @@
 // These tests run the real main, and the real C code, on a simulated machine.
 import server/scenarios {
-  CommandResult, check_all_or_nothing, check_concurrent, read_file, read_file_bytes, run_command,
-  write_file,
+  CommandResult, check_all_or_nothing, check_concurrent, read_file, read_file_bytes, remove_file,
+  run_command, set_disk_fault, write_file,
 }
+import ./history { Edit, Key, Product, product_settings }
 import ./legacy { Legacy }
-import ./samples { english_and_german, shown }
+import ./samples { english_and_german, four_languages, shown }
 
 const settings = `{"bank_size": 16, "languages": [{"tag": "en"}, {"tag": "de"}]}`
 
@@ -178,4 +179,88 @@ test "after a kill, a power cut or a disk error, the table is the old one or the
     build_and_add_a_message()
     check_all_or_nothing("ui", ignored_files: ["ui/numbers.json", "ui/strings.bin.unchecked"])
   })
+}
+
+// How a build ends, after some edits. The disk fails once it has made `syncs` syncs.
+type Ending = built | built_without_last_table | refused | disk_fails(syncs: SyncCount)
+type SyncCount = Int where 0 <= it <= 6
+type Edits = List<Edit> where it.size <= 6
+type History = List<(Edits, Ending)> where it.size <= 8
+
+fn saved_ledger() -> Map<Text, Int> {
+  json.decode_strict<Map<Text, Int>>(read_file("ui/numbers.json") else panic("there's no ledger"))
+}
+
+// What the device shows for each number that could have been given out, and for one more.
+fn whole_table() -> List<List<Text>> {
+  bytes = read_file_bytes("ui/strings.bin") else []
+  List.filled_by(Key.all.size + 1, at => shown(bytes, four_languages(), at + 1))
+}
+
+// Runs one build of the product's files, and compares the ledger and the table with the model.
+fn build_and_compare(edit product: Product, ending: Ending) {
+  for (tag, contents) in product.files() { write_file("ui/languages/{tag}.json", contents) }
+  last_ledger = product.ledger()
+  last_table = whole_table()
+  match ending {
+    :built => expect run_command("ui").exit_code == 0
+    :built_without_last_table => {
+      remove_file("ui/strings.bin")
+      expect run_command("ui").exit_code == 0
+    }
+    :refused => {
+      write_file("ui/languages/de-AT.json", `{"typo": ""}`)
+      expect_refusal(`languages/de-AT.json: "typo" isn't a message, since en doesn't have it`)
+      return
+    }
+    :disk_fails(syncs) => {
+      set_disk_fault(:error_after(syncs), optional: true)
+      exit_code = run_command("ui").exit_code
+      set_disk_fault(:ok)
+      expect exit_code == 0 or exit_code == 2
+
+      // A build that failed may have saved nothing, or just the ledger, but never just the table.
+      if exit_code == 2 and whole_table() == last_table {
+        if saved_ledger() != last_ledger { product.number_new_messages() }
+        expect saved_ledger() == product.ledger()
+        return
+      }
+    }
+  }
+
+  product.number_new_messages()
+  expect saved_ledger() == product.ledger()
+  expect whole_table() == List.filled_by(Key.all.size + 1, at => product.shows(at + 1))
+}
+
+fn play(builds: History) {
+  with_tool(() => {
+    write_file("ui/strtab.json", product_settings)
+    var product = Product.new(), shipped = Map<Int, Text>()
+    for (edits, ending) in builds {
+      for change in edits { product.apply(change) }
+      build_and_compare(edit product, ending)
+
+      // This doesn't rely on the model or the ledger, but only on what devices have shown.
+      for at, texts in whole_table() {
+        if texts[0].cut(' ') is (key, some(_)) { expect shipped.get_or_insert(at + 1, key) == key }
+      }
+    }
+  })
+}
+
+test "through any history of builds, a number never changes its message" (builds: History)
+    with scenarios {
+  play(builds)
+}
+
+test "a message can be removed, replaced, brought back and moved, however the builds end"
+    with scenarios {
+  ending = each(Ending.built, :built_without_last_table, :refused, :disk_fails(each(0..7)))
+  play([
+    ([:write(:lid, [:a]), :write(:door, [:b]), :translate(:door, :de, [:b])], :built),
+    ([:remove(:door), :write(:stop, [])], ending),
+    ([:remove(:stop), :write(:wait, [:a]), :move_to_top(:wait)], :built),
+    ([:write(:stop, [:b]), :write(:door, [:a]), :write(:lid, [:b]), :move_to_top(:door)], :built),
+  ])
 }
