@@ -41,14 +41,14 @@ becomes strings.bin once the two agree.
 ## What's checked on every run
 The saved table is read back, and the old lookup has to return the same bytes from it and from the
 old writer's, for every message in every language. That covers turning the banks into the table's
-bytes, which isn't proved. The old writer follows the fallbacks with its own code.
+bytes, which isn't proved. The old writer follows the fallbacks with its own code. Every other number
+from 0 to 65,535, such as a removed message's, has to return nothing from the new table.
 
 ## What's only tested
 - The C code, the comparison itself, the report, and reading and writing the files. Both writers
   get their texts and numbers from the same reader, so the comparison wouldn't show a fault in it.
 - That every ending that can be shared is, and that packing never takes more banks than the old
   writer does. It may take more than the fewest possible.
-- That a removed message's number returns nothing.
 - Builds that overlap, or are cut off by a kill, a power loss or a disk error.
 - The largest tables. With 65,535 messages, 12 languages take about 2 seconds, and 255 take up to
   25 seconds and 1.3 GB (slow/most_languages.sh).

@@ -10,6 +10,17 @@ pub type OldSize = one_table(bytes: Size, banks: Size) | several_tables(Size)
 // `expected` is from the old writer's table, and `found` is from the new one.
 pub data Mismatch { number: Number, key: Text, tag: Text, expected: List<u8>?, found: List<u8>? }
 
+// The new table shows something for a number that no message has, such as a removed message's.
+pub data StrayNumber { number: Int }
+
+// The old writer's table has only the numbers that it's given, so the new one can't have others.
+fn check_unused_numbers(new_device: Device, messages: [Message]) {
+  expected = Set.of(messages.map(message => Int(message.number)))
+  for number in new_device.numbers_in_use() {
+    if not expected.has(number) { fail StrayNumber { number } }
+  }
+}
+
 fn compare_messages(
   old_device: Device,
   new_device: Device,
@@ -36,6 +47,7 @@ fn compare_messages(
 // Every text in the catalog has to be shorter than a bank.
 pub fn compare(catalog: Catalog, new_table: [u8]) -> OldSize {
   new_device = Device.load(new_table, catalog.languages)
+  check_unused_numbers(new_device, catalog.messages)
   var done = 0, part_size = catalog.messages.size, parts = 0
   loop {
     messages = catalog.messages[done..].first_items(part_size)

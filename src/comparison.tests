@@ -41,6 +41,24 @@ test "a message that's missing from the new table is found" {
   expect compare(lid_and_door(), table_for(shorter)) fails Mismatch { number: 7, found: none, .. }
 }
 
+test "a number that no message has is found, wherever it is" {
+  stray = each(2, 6, 8, 65_535)
+  var longer = lid_and_door()
+  longer.messages.push(message(stray, ["", none]))
+  longer.messages.sort_by(each => each.number)
+  expect compare(lid_and_door(), table_for(longer)) fails StrayNumber { number } and number == stray
+}
+
+test "a stray number is found when there are no messages, or they're compared in parts" {
+  empty = Catalog { ..lid_and_door(), messages: [] }
+  expect compare(empty, table_for(lid_and_door())) fails StrayNumber { number: 1 }
+  var shorter = too_much_for_the_old_writer()
+  _ = shorter.messages.pop()
+  expect compare(shorter, table_for(too_much_for_the_old_writer())) fails StrayNumber {
+    number: 601,
+  }
+}
+
 test "a fallback in place of a translation is found" {
   var untranslated = lid_and_door()
   untranslated.messages[0].translations[1] = none

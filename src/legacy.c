@@ -79,6 +79,20 @@ static BytesOrNoneList legacy_Device_look_up(Device *self, int64_t number) {
   return (BytesOrNoneList){found, self->language_count};
 }
 
+static U16List legacy_Device_numbers_in_use(Device *self) {
+  uint16_t *numbers = stet_allocate((UINT16_MAX + 1) * sizeof *numbers);
+  size_t count = 0;
+  for (uint32_t number = 0; number <= UINT16_MAX; number++) {
+    for (size_t i = 0; i < self->language_count; i++) {
+      if (strtab_lookup(self->table, self->size, self->languages[i], (uint16_t)number)) {
+        numbers[count++] = (uint16_t)number;
+        break;
+      }
+    }
+  }
+  return (U16List){numbers, count};
+}
+
 static void legacy_free_Device(Device *self) {
   free(self->table);
   free(self);

@@ -16,4 +16,8 @@ pub port Legacy {
 
   // What the old lookup returns for each of those languages, or none where it finds nothing.
   Device.look_up(self, number: Number) readonly -> List<List<u8>?>
+
+  // Tries the old lookup with every number from 0 to 65,535, and returns those for which it finds
+  // a string in any of those languages.
+  Device.numbers_in_use(self) readonly -> List<u16>
 }

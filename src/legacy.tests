@@ -56,6 +56,17 @@ test "the lookup finds what the old writer wrote, and nothing else" {
     == ["(nothing)"]
 }
 
+test "a number is in use if the lookup finds it in any language, even if it's 0" {
+  var bytes = two_messages()
+  expect Device.load(bytes, english_and_german()).numbers_in_use() == [2, 300]
+
+  // The numbers start at 45, and the first message's place in English at 49.
+  bytes[45] = 0
+  bytes[49] = 0xff
+  expect Device.load(bytes, english_and_german()).numbers_in_use() == [0, 300]
+  expect Device.load(bytes, english()).numbers_in_use() == [300]
+}
+
 test "the lookup refuses a string that runs into the next bank" {
   var bytes = Legacy.write(4, english(), numbered(["abc", "d"])).bytes
   expect bytes.ends_with(concat(["abc\0d\0", [0xff, 0xff]]))

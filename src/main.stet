@@ -39,6 +39,10 @@ fn describe_mismatch(mismatch: comparison.Mismatch) -> Text {
     + "but {describe(mismatch.found)} in {unchecked_name}"
 }
 
+fn describe_stray(stray: comparison.StrayNumber) -> Text {
+  "{unchecked_name} has a message {stray.number}, but the old writer's table doesn't"
+}
+
 const no_ledger_advice = "Restore it, or if nothing has ever shipped, create it with \{} in it"
 
 fn main() -> u8 {
@@ -47,6 +51,7 @@ fn main() -> u8 {
     message = match failure {
       io.Error(e) => return stop(:file_error, e.unquoted())
       comparison.Mismatch(e) => return stop(:tables_differ, describe_mismatch(e))
+      comparison.StrayNumber(e) => return stop(:tables_differ, describe_stray(e))
       sources.BadSettings(e) => "{settings_name}: {e.reason}"
       sources.BadTranslations(e) => "languages/{e.tag}.json: {e.reason}"
       build.NoLedger(_) => "{ledger_name} is missing. {no_ledger_advice}"

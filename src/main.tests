@@ -4,7 +4,7 @@ import server/scenarios {
   run_command, set_disk_fault, write_file,
 }
 import ./history { Edit, Key, Product, product_settings }
-import ./legacy { Legacy }
+import ./legacy { Device, Legacy }
 import ./samples { english_and_german, four_languages, shown }
 
 const settings = `{"bank_size": 16, "languages": [{"tag": "en"}, {"tag": "de"}]}`
@@ -138,6 +138,19 @@ test "a table that fails the comparison doesn't replace the last good one" with 
       == `strtab: message 1 ("lid") in de is "Deckel" in the old writer's table, `
         + `but "Lid open" in strings.bin.unchecked`
         + "\n"
+    expect on_device(2) == ["open", "offen"]
+  })
+}
+
+test "a table with a stray number doesn't replace the last good one" with scenarios {
+  with_tool(() => {
+    expect run_command("ui").exit_code == 0
+    write_file("ui/languages/de.json", `{"open": "auf"}`)
+    Device.numbers_in_use.answer_next([1, 2, 9])
+    run = run_command("ui")
+    expect run.exit_code == 3
+    expect run.stderr
+      == "strtab: strings.bin.unchecked has a message 9, but the old writer's table doesn't\n"
     expect on_device(2) == ["open", "offen"]
   })
 }

@@ -1,4 +1,4 @@
-import ./legacy { Legacy }
+import ./legacy { Device, Legacy }
 import ./samples {
   Rows, SmallBank, catalog_of, english, english_and_german, message, numbered, shown, spelled,
 }
@@ -41,6 +41,14 @@ test "the old lookup finds the same texts in both tables" (rows: Rows, bank_size
       expect shown(written.bytes, english(), number - 1) == ["(nothing)"]
     }
   }
+}
+
+test "both tables have the messages' numbers, and no others" (rows: Rows, bank_size: SmallBank) {
+  catalog = catalog_of(rows, bank_size)
+  numbers = catalog.messages.map(each => u16(each.number))
+  old_table = Legacy.write(bank_size, catalog.languages, catalog.messages)
+  expect Device.load(write(catalog).bytes, catalog.languages).numbers_in_use() == numbers
+  expect Device.load(old_table.bytes, catalog.languages).numbers_in_use() == numbers
 }
 
 test "the table never has more banks than the old writer's" (rows: Rows, bank_size: SmallBank) {
