@@ -13,8 +13,48 @@ pub data Mismatch { number: Number, key: Text, tag: Text, expected: List<u8>?, f
 // The new table shows something for a number that no message has, such as a removed message's.
 pub data StrayNumber { number: Int }
 
+// Whether every number was tried on this device, and only these messages' numbers were found.
+spec fn showed_only(device: Device, messages: [Message]) -> Bool {
+  any Device.numbers_in_use(asked) returned numbers {
+    identical(asked, device) and every number in numbers {
+      any message in messages { message.number == number }
+    }
+  }
+}
+
+// Whether both devices were asked for this number, and found the same string in every language.
+spec fn agreed(old_device: Device, new_device: Device, language_count: Int, number: Int) -> Bool {
+  any Device.look_up(first, first_number) returned expected {
+    any Device.look_up(second, second_number) returned found {
+      identical(first, old_device)
+        and identical(second, new_device)
+        and first_number == number
+        and second_number == number
+        and every at in 0..language_count {
+          found.get(at) is some(some(_)) and found.get(at) == expected.get(at)
+        }
+    }
+  }
+}
+
+// Whether the old writer put this message in a table, which agreed with the new one about it.
+spec fn was_compared(catalog: Catalog, new_device: Device, message: Message) -> Bool {
+  any Legacy.write(bank_size, languages, messages) returned old_table {
+    bank_size == catalog.bank_size
+      and languages == catalog.languages
+      and messages.has(message)
+      and any Device.load(bytes, asked) returned old_device {
+        bytes == old_table.bytes
+          and asked == catalog.languages
+          and agreed(old_device, new_device, catalog.languages.size, message.number)
+      }
+  }
+}
+
 // The old writer's table has only the numbers that it's given, so the new one can't have others.
 fn check_unused_numbers(new_device: Device, messages: [Message]) {
+  claim if succeeds { showed_only(new_device, messages) }
+
   expected = Set.of(messages.map(message => Int(message.number)))
   for number in new_device.numbers_in_use() {
     if not expected.has(number) { fail StrayNumber { number } }
@@ -27,7 +67,17 @@ fn compare_messages(
   languages: [Language],
   messages: [Message],
 ) {
-  for message in messages {
+  claim if succeeds {
+    every message in messages {
+      agreed(old_device, new_device, languages.size, message.number)
+    }
+  }
+
+  for done, message in messages {
+    invariant every at in 0..done {
+      agreed(old_device, new_device, languages.size, messages[at].number)
+    }
+
     expected = old_device.look_up(message.number)
     found = new_device.look_up(message.number)
     for at, language in languages {
@@ -46,10 +96,24 @@ fn compare_messages(
 
 // Every text in the catalog has to be shorter than a bank.
 pub fn compare(catalog: Catalog, new_table: [u8]) -> OldSize {
+  // A table only passes once every message has been compared in every language, and every other
+  // number has been found to return nothing.
+  claim if succeeds {
+    any Device.load(bytes, languages) returned new_device {
+      bytes == new_table
+        and languages == catalog.languages
+        and showed_only(new_device, catalog.messages)
+        and every message in catalog.messages { was_compared(catalog, new_device, message) }
+    }
+  }
+
   new_device = Device.load(new_table, catalog.languages)
   check_unused_numbers(new_device, catalog.messages)
   var done = 0, part_size = catalog.messages.size, parts = 0
   loop {
+    invariant 0 <= done <= catalog.messages.size
+    invariant every at in 0..done { was_compared(catalog, new_device, catalog.messages[at]) }
+
     messages = catalog.messages[done..].first_items(part_size)
     old_table = Legacy.write(catalog.bank_size, catalog.languages, messages) catch refusal {
       // One message always fits, since there are more banks than languages.
