@@ -5,6 +5,7 @@ pub const max_languages = 255
 pub const max_number = 65_535
 pub const max_bank_size = 65_536
 pub const max_banks = 256
+pub const max_tag_size = 15
 
 pub type Number = Int where 1 <= it <= max_number
 pub type BankSize = Int where 1 <= it <= max_bank_size
@@ -20,3 +21,14 @@ pub data Message { number: Number, key: Text, translations: List<Wording?> }
 
 // The messages are in order of their numbers.
 pub data Catalog { bank_size: BankSize, languages: List<Language>, messages: List<Message> }
+
+// Whether a table can hold these languages and tell them apart, and every chain of fallbacks ends
+// at the first.
+pub spec fn are_valid_languages(languages: [Language]) -> Bool {
+  1 <= languages.size <= max_languages and every at, language in languages {
+    language.tag.size <= max_tag_size
+      and not language.tag.bytes.has(0)
+      and (every earlier in 0..at { languages[earlier].tag != language.tag })
+      and if language.fallback is some(earlier) { earlier < at } else { at == 0 }
+  }
+}

@@ -2,14 +2,16 @@
 // hold.
 
 import json { Json }
-import ./catalog { BankSize, Catalog, Language, Message, Wording, max_languages }
+import ./catalog {
+  BankSize, Catalog, Language, Message, Wording, are_valid_languages, max_languages, max_tag_size,
+}
 import ./json_errors
 import ./ledger { Ledger, keeps_numbers }
 
 const tag_letters = ascii_set_where(c => c is 'a'..='z' | 'A'..='Z' | '0'..='9' | '-' | '_')
 
 type Tag = Text
-  where 1 <= it.size <= 15 and it.bytes.all(c => tag_letters.has(c)),
+  where 1 <= it.size <= max_tag_size and it.bytes.all(c => tag_letters.has(c)),
     "must be 1 to 15 letters, digits, hyphens or underscores"
 
 data ListedLanguage { tag: Tag, fallback: Tag? }
@@ -22,9 +24,31 @@ data SettingsFile { bank_size: BankSize, languages: ListedLanguages }
 SettingsFile is Json
 
 pub type Settings { bank_size: BankSize, languages: List<Language> }
+  claim are_valid_languages(@languages)
 
 pub data BadSettings { reason: Text }
 pub data BadTranslations { tag: Text, reason: Text }
+
+// Whether no tag is listed twice, and each fallback is listed before the language that names it.
+spec fn is_in_order(listed: [ListedLanguage]) -> Bool {
+  every at, language in listed {
+    (every earlier in 0..at { listed[earlier].tag != language.tag })
+      and if language.fallback is some(named) {
+        any earlier in 0..at { listed[earlier].tag == named }
+      }
+  }
+}
+
+// Whether a language has the fallback that the file names, or else the first language.
+spec fn is_as_listed(languages: [Language], at: Int, listed: ListedLanguage) -> Bool {
+  0 <= at < languages.size
+    and languages[at].tag == listed.tag
+    and if listed.fallback is some(named) {
+      languages[at].fallback is some(earlier) and earlier < at and languages[earlier].tag == named
+    } else {
+      at == 0 or languages[at].fallback == 0
+    }
+}
 
 // A fallback has to be listed earlier, so every chain of them ends at the first language.
 fn find_fallback(listed: ListedLanguage, earlier: [Language]) -> Size? {
@@ -37,12 +61,29 @@ fn find_fallback(listed: ListedLanguage, earlier: [Language]) -> Size? {
 }
 
 pub fn parse_settings(contents: [u8]) -> Settings {
+  claim if json.decode_strict<SettingsFile>(contents) returns file {
+    succeeds == is_in_order(file.languages)
+  } else {
+    fails
+  }
+
+  // The bank size and the languages are the file's, and each has the fallback that it names.
+  claim if succeeds and json.decode_strict<SettingsFile>(contents) returns file {
+    result.bank_size == file.bank_size
+      and result.languages.size == file.languages.size
+      and every at, listed in file.languages { is_as_listed(result.languages, at, listed) }
+  }
+
   file = json.decode_strict<SettingsFile>(contents) catch e {
     fail BadSettings { reason: json_errors.describe(e) }
   }
 
   var languages = List<Language>()
-  for listed in file.languages {
+  for done, listed in file.languages {
+    // The prover can find these by itself, but takes half a minute.
+    invariant languages.size == done and (done == 0 or are_valid_languages(languages))
+    invariant every at in 0..done { is_as_listed(languages, at, file.languages[at]) }
+
     if languages.any(language => language.tag == listed.tag) {
       fail BadSettings { reason: "{listed.tag} is listed twice" }
     }
