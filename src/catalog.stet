@@ -32,3 +32,27 @@ pub spec fn are_valid_languages(languages: [Language]) -> Bool {
       and if language.fallback is some(earlier) { earlier < at } else { at == 0 }
   }
 }
+
+// Whether a message has a text in the first language, and each of its texts fits in a bank.
+pub spec fn is_valid_message(message: Message, language_count: Int, bank_size: Int) -> Bool {
+  message.translations.size == language_count
+    and message.translations.first() is some(some(_))
+    and every translation in message.translations {
+      if translation is some(text) { text.size < bank_size }
+    }
+}
+
+// The lookup is a binary search, so it needs this order.
+pub spec fn are_in_order(messages: [Message]) -> Bool {
+  every later in 0..messages.size {
+    every earlier in 0..later { messages[earlier].number < messages[later].number }
+  }
+}
+
+pub spec fn is_valid(catalog: Catalog) -> Bool {
+  are_valid_languages(catalog.languages)
+    and are_in_order(catalog.messages)
+    and every message in catalog.messages {
+      is_valid_message(message, catalog.languages.size, catalog.bank_size)
+    }
+}

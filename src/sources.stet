@@ -3,7 +3,8 @@
 
 import json { Json }
 import ./catalog {
-  BankSize, Catalog, Language, Message, Wording, are_valid_languages, max_languages, max_tag_size,
+  BankSize, Catalog, Language, Message, Wording, are_in_order, are_valid_languages, is_valid,
+  is_valid_message, max_languages, max_tag_size,
 }
 import ./json_errors
 import ./ledger { Ledger, keeps_numbers }
@@ -94,7 +95,19 @@ pub fn parse_settings(contents: [u8]) -> Settings {
   Settings { bank_size: file.bank_size, languages }
 }
 
+spec fn all_fit(texts: Map<Text, Wording>, bank_size: Int) -> Bool {
+  every _, text in texts { text.size < bank_size }
+}
+
 fn parse_translations(tag: Str, contents: [u8], bank_size: BankSize) -> Map<Text, Wording> {
+  claim if json.decode_strict<Map<Text, Wording>>(contents) returns file {
+    succeeds == all_fit(file, bank_size) and if succeeds { result == file }
+  } else {
+    fails
+  }
+
+  claim if succeeds { all_fit(result, bank_size) }
+
   texts = json.decode_strict<Map<Text, Wording>>(contents) catch e {
     fail BadTranslations { tag, reason: json_errors.describe(e) }
   }
@@ -111,6 +124,51 @@ fn parse_translations(tag: Str, contents: [u8], bank_size: BankSize) -> Map<Text
   texts
 }
 
+// Whether the messages have just this file's texts in one language. Each text is under its own key,
+// none is left out, and there's a gap only where the file has nothing.
+spec fn have_texts(messages: [Message], language: Int, texts: Map<Text, Wording>) -> Bool {
+  (every message in messages {
+    0 <= language < message.translations.size
+      and message.translations[language] == texts.get(message.key)
+  })
+    and every key, _ in texts {
+      any message in messages { message.key == key }
+    }
+}
+
+// Whether a language's translations are those that were read from its own file.
+spec fn was_read(messages: [Message], language: Int, own_tag: Str) -> Bool {
+  any parse_translations(tag, _, _) returned texts {
+    tag == own_tag and have_texts(messages, language, texts)
+  }
+}
+
+// Whether the ledger has each message's number, under that message's key.
+pub spec fn are_recorded(messages: [Message], ledger: Ledger) -> Bool {
+  every message in messages { ledger.numbers.get(message.key) == message.number }
+}
+
+// Makes a message for each of the first language's texts.
+fn number_messages(originals: Map<Text, Wording>, edit ledger: Ledger) -> List<Message> {
+  claim keeps_numbers(old ledger, ledger)
+  claim if succeeds { are_recorded(result, ledger) }
+  claim if succeeds { are_in_order(result) }
+  claim if succeeds { have_texts(result, 0, originals) }
+  claim if succeeds {
+    every message in result {
+      message.translations.size == 1 and originals.has(message.key)
+    }
+  }
+
+  var messages = List<Message>()
+  for key, text in originals {
+    messages.push(Message { number: ledger.number_for(key), key, translations: [text] })
+  }
+
+  messages.sort_by(message => message.number)
+  messages
+}
+
 // The first language says which messages there are. New ones get their numbers from the ledger, in
 // the order of its file. `read` returns the file for a language's tag.
 pub fn read_catalog<E>(
@@ -119,26 +177,37 @@ pub fn read_catalog<E>(
   read: fn(Str) -> List<u8> fails E,
 ) -> Catalog {
   claim keeps_numbers(old ledger, ledger)
+  claim if succeeds { are_recorded(result.messages, ledger) }
+  claim if succeeds { is_valid(result) }
   claim if succeeds {
-    every message in result.messages { ledger.numbers.get(message.key) == message.number }
+    result.bank_size == settings.bank_size and result.languages == settings.languages
+  }
+
+  // The first language has no gaps, so this also says that the messages are exactly its keys.
+  claim if succeeds {
+    every at, language in result.languages { was_read(result.messages, at, language.tag) }
   }
 
   first_tag = settings.languages[0].tag
   originals = parse_translations(first_tag, read(first_tag), settings.bank_size)
-  var messages = List<Message>()
-  for key, text in originals {
-    messages.push(Message { number: ledger.number_for(key), key, translations: [text] })
-  }
+  var messages = number_messages(originals, edit ledger)
+  for position in 1..settings.languages.size {
+    invariant are_recorded(messages, ledger) and are_in_order(messages)
+    invariant every message in messages { is_valid_message(message, position, settings.bank_size) }
+    invariant every key, _ in originals {
+      any message in messages { message.key == key }
+    }
 
-  messages.sort_by(message => message.number)
-  for language in settings.languages[1..] {
-    texts = parse_translations(language.tag, read(language.tag), settings.bank_size)
+    invariant every at in 0..position { was_read(messages, at, settings.languages[at].tag) }
+
+    tag = settings.languages[position].tag
+    texts = parse_translations(tag, read(tag), settings.bank_size)
 
     // Skipping a misspelled key would show a fallback in place of its translation.
     for key, _ in texts {
       if not originals.has(key) {
         reason = "{json.quote(key)} isn't a message, since {first_tag} doesn't have it"
-        fail BadTranslations { tag: language.tag, reason }
+        fail BadTranslations { tag, reason }
       }
     }
 
