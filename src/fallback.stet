@@ -2,6 +2,21 @@
 
 import ./catalog { Language, Wording }
 
+// A language's own translation if it has one, or else what its fallback shows.
+pub spec fn text_for(languages: [Language], translations: [Wording?], language: Int) -> [u8] {
+  decreases language
+  claim not result.has(0)
+
+  if translations.get(language) is some(some(own)) { return own.bytes }
+  if languages.get(language) is some(listed)
+      and listed.fallback is some(earlier)
+      and earlier < language {
+    return text_for(languages, translations, earlier)
+  }
+
+  []
+}
+
 // Returns the text that each language shows for a message.
 pub fn fill(languages: [Language], translations: [Wording?]) -> List<Str> {
   require translations.size == languages.size
@@ -22,6 +37,8 @@ pub fn fill(languages: [Language], translations: [Wording?]) -> List<Str> {
       result[at] == result[earlier]
     }
   }
+
+  claim every at in 0..languages.size { result[at].bytes == text_for(languages, translations, at) }
 
   var texts = List<Str>()
   for at, language in languages {

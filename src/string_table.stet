@@ -1,8 +1,9 @@
 // The new writer. legacy/strtab.h describes the format.
 
-import ./banks
-import ./catalog { Catalog }
-import ./fallback
+import ./banks { Place }
+import ./catalog { BankSize, Catalog, Language, Message, are_valid_languages, is_valid }
+import ./fallback { text_for }
+import ./table_format { Header, byte_at, header_of, is_string_at, is_table_for, pair_at }
 
 const magic = "STRT"
 const header_size = 13
@@ -21,10 +22,49 @@ pub data StringTable {
 // shows. There's an entry for each message, and within it for each language.
 type Entries { texts: List<Str>, text_of_entry: List<Size> }
 
+// Whether one message's entries have its texts, in its first `count` languages.
+spec fn has_entries(
+  texts: [Str],
+  text_of_entry: [Size],
+  catalog: Catalog,
+  message: Int,
+  count: Int,
+) -> Bool {
+  0 <= message < catalog.messages.size and every language in 0..count {
+    text_of_entry.get(message * catalog.languages.size + language) is some(text)
+      and text < texts.size
+      and texts[text].bytes
+        == text_for(catalog.languages, catalog.messages[message].translations, language)
+  }
+}
+
 fn list_entries(catalog: Catalog) -> Entries {
+  proved require is_valid(catalog)
+  claim result.text_of_entry.size == catalog.messages.size * catalog.languages.size
+  claim every text in result.text_of_entry { text < result.texts.size }
+  claim every at in 0..catalog.messages.size {
+    has_entries(result.texts, result.text_of_entry, catalog, at, catalog.languages.size)
+  }
+
   var texts = List<Str>(), text_of_entry = List<Size>(), positions = Map<Text, Size>()
-  for message in catalog.messages {
-    for text in fallback.fill(catalog.languages, message.translations) {
+  for done, message in catalog.messages {
+    invariant text_of_entry.size == done * catalog.languages.size
+    invariant every text in text_of_entry { text < texts.size }
+    invariant every text, at in positions { at < texts.size and texts[at] == text }
+    invariant every at in 0..done {
+      has_entries(texts, text_of_entry, catalog, at, catalog.languages.size)
+    }
+
+    for language, text in fallback.fill(catalog.languages, message.translations) {
+      invariant text_of_entry.size == done * catalog.languages.size + language
+      invariant every each in text_of_entry { each < texts.size }
+      invariant every each, at in positions { at < texts.size and texts[at] == each }
+      invariant every at in 0..done {
+        has_entries(texts, text_of_entry, catalog, at, catalog.languages.size)
+      }
+
+      invariant has_entries(texts, text_of_entry, catalog, done, language)
+
       position = positions.get_or_insert(text, texts.size)
       if position == texts.size { texts.push(text) }
       text_of_entry.push(position)
@@ -34,30 +74,103 @@ fn list_entries(catalog: Catalog) -> Entries {
   Entries { texts, text_of_entry }
 }
 
-pub fn write(catalog: Catalog) -> StringTable {
-  entries = list_entries(catalog)
-  layout = banks.pack(entries.texts, catalog.bank_size)
+fn header_bytes(catalog: Catalog, bank_count: Size) -> List<u8> {
+  claim result.size == 13 and result.starts_with("STRT")
+  claim header_of(result) == Header {
+    bank_size: catalog.bank_size,
+    banks: bank_count,
+    messages: catalog.messages.size,
+    languages: catalog.languages.size,
+  }
 
   var bytes = copy magic.bytes
   bytes.put_le32(u32(catalog.bank_size))
-  bytes.put_le16(u16(layout.banks.size))
+  bytes.put_le16(u16(bank_count))
   bytes.put_le16(u16(catalog.messages.size))
   bytes.push(u8(catalog.languages.size))
-  for language in catalog.languages {
+  bytes
+}
+
+fn add_tags(edit bytes: List<u8>, languages: [Language]) {
+  proved require are_valid_languages(languages)
+  spec start = (old bytes).size
+  claim bytes.starts_with(old bytes) and bytes.size == start + 16 * languages.size
+  claim every at, language in languages { is_string_at(bytes, start + 16 * at, language.tag.bytes) }
+
+  for done, language in languages {
+    invariant bytes.starts_with(old bytes) and bytes.size == start + 16 * done
+    invariant every at in 0..done {
+      is_string_at(bytes, start + 16 * at, languages[at].tag.bytes)
+    }
+
     bytes.extend(language.tag)
     bytes.grow_by(tag_size - language.tag.size, 0)
   }
+}
 
-  for message in catalog.messages { bytes.put_le16(u16(message.number)) }
-  for text in entries.text_of_entry {
-    bytes.push(u8(layout.places[text].bank))
-    bytes.put_le16(u16(layout.places[text].offset))
+fn add_numbers(edit bytes: List<u8>, messages: [Message]) {
+  spec start = (old bytes).size
+  claim bytes.starts_with(old bytes) and bytes.size == start + 2 * messages.size
+  claim every at, message in messages { pair_at(bytes, start + 2 * at) == message.number }
+
+  for done, message in messages {
+    invariant bytes.starts_with(old bytes) and bytes.size == start + 2 * done
+    invariant every at in 0..done { pair_at(bytes, start + 2 * at) == messages[at].number }
+
+    bytes.put_le16(u16(message.number))
   }
+}
 
-  for bank in layout.banks {
+spec fn is_place_at(bytes: [u8], at: Int, place: Place) -> Bool {
+  byte_at(bytes, at) == place.bank and pair_at(bytes, at + 1) == place.offset
+}
+
+fn add_places(edit bytes: List<u8>, text_of_entry: [Size], places: [Place]) {
+  proved require every text in text_of_entry { text < places.size }
+  spec start = (old bytes).size
+  claim bytes.starts_with(old bytes) and bytes.size == start + 3 * text_of_entry.size
+  claim every at, text in text_of_entry { is_place_at(bytes, start + 3 * at, places[text]) }
+
+  for done, text in text_of_entry {
+    invariant bytes.starts_with(old bytes) and bytes.size == start + 3 * done
+    invariant every at in 0..done {
+      is_place_at(bytes, start + 3 * at, places[text_of_entry[at]])
+    }
+
+    bytes.push(u8(places[text].bank))
+    bytes.put_le16(u16(places[text].offset))
+  }
+}
+
+fn add_banks(edit bytes: List<u8>, contents: [List<u8>], bank_size: BankSize) {
+  proved require every bank in contents { bank.size <= bank_size }
+  spec start = (old bytes).size
+  claim bytes.starts_with(old bytes) and bytes.size == start + contents.size * bank_size
+  claim every at, bank in contents { appears_at(bytes, bank, start + at * bank_size) }
+
+  for done, bank in contents {
+    invariant bytes.starts_with(old bytes) and bytes.size == start + done * bank_size
+    invariant every at in 0..done { appears_at(bytes, contents[at], start + at * bank_size) }
+
     bytes.extend(bank)
-    bytes.grow_by(catalog.bank_size - bank.size, padding)
+    bytes.grow_by(bank_size - bank.size, padding)
   }
+}
+
+pub fn write(catalog: Catalog) -> StringTable {
+  proved require is_valid(catalog)
+
+  // Every entry leads to its own text, whole within one bank, and there are no other entries.
+  claim if succeeds { is_table_for(result.bytes, catalog) }
+
+  entries = list_entries(catalog)
+  layout = banks.pack(entries.texts, catalog.bank_size)
+
+  var bytes = header_bytes(catalog, layout.banks.size)
+  add_tags(edit bytes, catalog.languages)
+  add_numbers(edit bytes, catalog.messages)
+  add_places(edit bytes, entries.text_of_entry, layout.places)
+  add_banks(edit bytes, layout.banks, catalog.bank_size)
 
   StringTable {
     bytes,
