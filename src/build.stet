@@ -5,8 +5,9 @@ import ./catalog { Catalog }
 import ./comparison { OldSize }
 import ./ledger { Ledger, keeps_numbers }
 import ./report
-import ./sources
+import ./sources { are_recorded }
 import ./string_table
+import ./table_format { is_table_for }
 
 pub const settings_name = "strtab.json"
 pub const ledger_name = "numbers.json"
@@ -17,9 +18,26 @@ pub data NoLedger {}
 pub data NotATable {}
 pub data UnrecordedNumber { number: Int }
 
+fn settings_file(folder: Path) -> Path { "{folder}/{settings_name}" }
+fn ledger_file(folder: Path) -> Path { "{folder}/{ledger_name}" }
+fn table_file(folder: Path) -> Path { "{folder}/{table_name}" }
+fn unchecked_file(folder: Path) -> Path { "{folder}/{unchecked_name}" }
+fn language_file(folder: Path, tag: Str) -> Path { "{folder}/languages/{tag}.json" }
+
+// Whether the latest read was of this file, and gave these bytes.
+spec fn was_just_read(file: Path, contents: [u8]) -> Bool {
+  last io.read(path, _) returned got and path == file and got == contents
+}
+
 // A missing ledger isn't an empty one, since starting again would give out shipped numbers.
 fn load_ledger(folder: Path) -> Ledger {
-  contents = io.read("{folder}/{ledger_name}") catch io.Error { reason: :missing, .. } {
+  claim if succeeds {
+    last Ledger.parse(contents) returned parsed
+      and identical(parsed, result)
+      and was_just_read(ledger_file(folder), contents)
+  }
+
+  contents = io.read(ledger_file(folder)) catch io.Error { reason: :missing, .. } {
     fail NoLedger {}
   }
 
@@ -29,7 +47,7 @@ fn load_ledger(folder: Path) -> Ledger {
 // The table that's about to be replaced shows which numbers are in use. If the ledger lacks one,
 // as after a bad merge or a takeover from the old writer, a new message might be given it.
 fn check_against_last_table(folder: Path, ledger: Ledger) {
-  bytes = io.read("{folder}/{table_name}") catch io.Error { reason: :missing, .. } { return }
+  bytes = io.read(table_file(folder)) catch io.Error { reason: :missing, .. } { return }
   in_use = string_table.numbers_in(bytes) else fail NotATable {}
   recorded = Set.of(ledger.numbers.values().map(number => Int(number)))
   for number in in_use {
@@ -38,37 +56,92 @@ fn check_against_last_table(folder: Path, ledger: Ledger) {
 }
 
 fn save_ledger(folder: Path, ledger: Ledger) {
-  io.save("{folder}/{ledger_name}", ledger.file_contents())
+  claim before io.save(path, contents, durable) {
+    path == ledger_file(folder) and contents == ledger.file_contents().bytes and durable
+  }
+
+  claim succeeds == (io.save returned _)
+
+  io.save(ledger_file(folder), ledger.file_contents())
 }
 
-fn save_unchecked(folder: Path, bytes: [u8]) { io.save("{folder}/{unchecked_name}", bytes) }
+fn save_unchecked(folder: Path, bytes: [u8]) {
+  claim before io.save(path, contents, _) { path == unchecked_file(folder) and contents == bytes }
+  claim succeeds == (io.save returned _)
+
+  io.save(unchecked_file(folder), bytes)
+}
 
 fn check_saved_table(folder: Path, catalog: Catalog) -> OldSize {
-  comparison.compare(catalog, io.read("{folder}/{unchecked_name}"))
+  comparison.compare(catalog, io.read(unchecked_file(folder)))
 }
 
 fn publish(folder: Path) {
-  io.rename("{folder}/{unchecked_name}", "{folder}/{table_name}")
+  claim before io.rename(from, to, durable) {
+    from == unchecked_file(folder) and to == table_file(folder) and durable
+  }
+
+  claim succeeds == (io.rename returned _)
+
+  io.rename(unchecked_file(folder), table_file(folder))
 }
 
 pub fn run(folder: Path) {
-  // The ledger that's saved has every number that the one on disk had, for the same message.
-  claim before save_ledger(_, now) { last load_ledger returned was and keeps_numbers(was, now) }
+  // Nothing is read until the folder has been locked, and each parser is given its own file.
+  claim before io.read(_, _) { io.lock returned _ }
+  claim before sources.parse_settings(contents) { was_just_read(settings_file(folder), contents) }
+  claim before sources.parse_translations(tag, contents, _) {
+    was_just_read(language_file(folder, tag), contents)
+  }
 
-  // No table is written until its numbers are safely recorded.
-  claim before save_unchecked(_, _) { save_ledger returned _ }
+  claim before sources.read_catalog(settings, _, _) {
+    last sources.parse_settings returned parsed and parsed == settings
+  }
+
+  // The ledger that's saved has every number that the one on disk had, for the same message.
+  claim before save_ledger(into, now) {
+    into == folder and last load_ledger(folder) returned was and keeps_numbers(was, now)
+  }
+
+  // No table is written until its numbers are safely recorded. It's the table for what was read.
+  claim before save_unchecked(into, bytes) {
+    into == folder
+      and last sources.read_catalog returned catalog
+      and is_table_for(bytes, catalog)
+      and last save_ledger(_, saved) returned _
+      and are_recorded(catalog.messages, saved)
+  }
+
+  // The comparison is given what was read, and the table that was saved, as it's read back.
+  claim before comparison.compare(compared, bytes) {
+    last sources.read_catalog returned catalog
+      and compared == catalog
+      and was_just_read(unchecked_file(folder), bytes)
+      and save_unchecked returned _
+      and after save_unchecked(_, _) returned _ { io.read returned _ }
+  }
 
   // The last good table is only replaced by one that has passed the comparison.
-  claim before publish(_) { last comparison.compare returned _ }
+  claim before publish(into) { into == folder and last comparison.compare returned _ }
+
+  // Nothing is saved twice, so neither file changes after the steps above.
+  claim save_ledger.calls.size <= 1 and save_unchecked.calls.size <= 1
+
+  // A build that succeeds has published its table, and one that fails hasn't finished doing so.
+  claim succeeds == (publish returned _)
+
+  // Files are only changed by those three steps, each in the one way that its own claims describe.
   claim never uses files except [files.read, io.lock, save_ledger, save_unchecked, publish]
+  claim never uses files except [files.read, io.lock, io.save, io.rename]
+  claim never uses io.save except [save_ledger, save_unchecked]
+  claim never uses io.rename except [publish]
 
   // Two builds at once could each give the next number to a different message.
   _lock = io.lock("{folder}/")
-  settings = sources.parse_settings(io.read("{folder}/{settings_name}"))
+  settings = sources.parse_settings(io.read(settings_file(folder)))
   var ledger = load_ledger(folder)
   check_against_last_table(folder, ledger)
-  catalog =
-    sources.read_catalog(settings, edit ledger, tag => io.read("{folder}/languages/{tag}.json"))
+  catalog = sources.read_catalog(settings, edit ledger, tag => io.read(language_file(folder, tag)))
   written = string_table.write(catalog)
 
   save_ledger(folder, ledger)

@@ -12,6 +12,9 @@ import ./comparison
 import ./ledger
 import ./sources
 
+// With this, the claims on `build.run` cover every file that's changed.
+claim never uses files except [build.run]
+
 // Writes FOLDER/strings.bin, prints a space report, and checks the table with the old C code.
 data Options {
   folder: cli.File,  // has strtab.json, numbers.json and languages/
