@@ -7,7 +7,7 @@ import ./ledger { Ledger, keeps_numbers }
 import ./report
 import ./sources { are_recorded }
 import ./string_table
-import ./table_format { is_table_for }
+import ./table_format { header_of, is_table_for, number_at }
 
 pub const settings_name = "strtab.json"
 pub const ledger_name = "numbers.json"
@@ -44,9 +44,25 @@ fn load_ledger(folder: Path) -> Ledger {
   Ledger.parse(contents)
 }
 
+// Whether every number in a table belongs to some key in the ledger.
+spec fn has_numbers_of(ledger: Ledger, bytes: [u8]) -> Bool {
+  every at in 0..header_of(bytes).messages {
+    any _, number in ledger.numbers { number == number_at(bytes, at) }
+  }
+}
+
 // The table that's about to be replaced shows which numbers are in use. If the ledger lacks one,
 // as after a bad merge or a takeover from the old writer, a new message might be given it.
 fn check_against_last_table(folder: Path, ledger: Ledger) {
+  claim if succeeds {
+    (last io.read(path, _) returned bytes
+        and path == table_file(folder)
+        and has_numbers_of(ledger, bytes))
+      or any io.read(path, _) failed problem {
+        path == table_file(folder) and problem.reason is :missing
+      }
+  }
+
   bytes = io.read(table_file(folder)) catch io.Error { reason: :missing, .. } { return }
   in_use = string_table.numbers_in(bytes) else fail NotATable {}
   recorded = Set.of(ledger.numbers.values().map(number => Int(number)))
@@ -96,6 +112,11 @@ pub fn run(folder: Path) {
 
   claim before sources.read_catalog(settings, _, _) {
     last sources.parse_settings returned parsed and parsed == settings
+  }
+
+  // No number is given out until the ledger has been found to have all of the last table's.
+  claim before sources.read_catalog(_, ledger, _) {
+    last check_against_last_table(folder, checked) returned _ and identical(checked, ledger)
   }
 
   // The ledger that's saved has every number that the one on disk had, for the same message.

@@ -21,10 +21,16 @@ pub data OutOfNumbers { key: Text }
 pub fn Ledger.empty() -> Ledger { Ledger {} }
 
 pub fn Ledger.of(numbers: Map<Text, Number>) -> Ledger {
+  claim succeeds == every key, number in numbers {
+    every other_key, other_number in numbers { key == other_key or number != other_number }
+  }
+
   claim if succeeds { result.numbers == numbers }
 
   var owners = Map<Number, Text>(), highest = 0
   for key, number in numbers {
+    invariant every taken, owner in owners { numbers.get(owner) == taken and not _rest.has(owner) }
+
     if owners.get(number) is some(first_key) {
       fail SharedNumber { number, first_key, second_key: key }
     }
@@ -62,6 +68,10 @@ pub fn Ledger.number_for(edit self, key: Str) -> Number {
 
 // The file is a JSON object that gives each key's number.
 pub fn Ledger.parse(contents: [u8]) -> Ledger {
+  claim if succeeds {
+    json.decode_saved<Map<Text, Number>>(contents) returns numbers and result.numbers == numbers
+  }
+
   numbers = json.decode_saved<Map<Text, Number>>(contents) catch e {
     fail Unreadable { reason: json_errors.describe(e) }
   }
@@ -70,3 +80,8 @@ pub fn Ledger.parse(contents: [u8]) -> Ledger {
 }
 
 pub fn Ledger.file_contents(self) -> Text { json.pretty(json.encode(@numbers)) + "\n" }
+
+// The next build reads back exactly the numbers that this one saved.
+pub proof fn reads_back(ledger: Ledger) {
+  claim Ledger.parse(ledger.file_contents().bytes).numbers == ledger.numbers
+}

@@ -3,7 +3,9 @@
 import ./banks { Place }
 import ./catalog { BankSize, Catalog, Language, Message, are_valid_languages, is_valid }
 import ./fallback { text_for }
-import ./table_format { Header, byte_at, header_of, is_string_at, is_table_for, pair_at }
+import ./table_format {
+  Header, byte_at, header_of, is_string_at, is_table, is_table_for, number_at, pair_at,
+}
 
 const magic = "STRT"
 const header_size = 13
@@ -182,6 +184,12 @@ pub fn write(catalog: Catalog) -> StringTable {
 
 // Returns the message numbers in a table from either writer, or none if it isn't a table.
 pub fn numbers_in(bytes: [u8]) -> List<Int>? {
+  claim if is_table(bytes) { result is not none }
+  claim if result is some(numbers) {
+    numbers.size == header_of(bytes).messages
+      and every at, number in numbers { number == number_at(bytes, at) }
+  }
+
   if not bytes.starts_with(magic) { return none }
   message_count = Int(try bytes.le16(10))
   language_count = Int(try bytes.get(12))
