@@ -2,6 +2,7 @@
 
 import ./catalog { BankSize, max_banks }
 import ./endings
+import ./old_packing { Progress, after_text, after_texts, is_no_further, more_texts_go_further }
 
 pub data Place { bank: Size, offset: Size }
 
@@ -30,6 +31,20 @@ pub spec fn is_sound(layout: Layout, texts: [Str], bank_size: Int) -> Bool {
     and every at in 0..texts.size { holds(layout.banks, layout.places[at], texts[at].bytes) }
 }
 
+spec fn progress_of(banks: [List<u8>]) -> Progress {
+  Progress { banks: banks.size, used: if banks.last() is some(bank) { bank.size } else { 0 } }
+}
+
+// Whether the texts fitted in no more banks than the old writer takes for them, if it can fit them.
+spec fn is_as_small_as_old(layout: Layout?, texts: [Str], bank_size: Int) -> Bool {
+  old_count = after_texts(texts, bank_size).banks
+  if layout is some(found) { found.banks.size <= old_count } else { old_count > max_banks }
+}
+
+spec fn is_rising(order: [Size]) -> Bool {
+  every at in 1..order.size { order[at - 1] < order[at] }
+}
+
 // Adds a text to the first bank that has room. Returns none if that would take too many banks.
 fn store(edit banks: List<List<u8>>, bank_size: BankSize, text: [u8]) -> Place? {
   require text.size < bank_size
@@ -40,6 +55,14 @@ fn store(edit banks: List<List<u8>>, bank_size: BankSize, text: [u8]) -> Place? 
   claim banks.size >= (old banks).size
   claim every at in 0..(old banks).size { banks[at].starts_with((old banks)[at]) }
 
+  // Trying every bank is never worse than trying just the last.
+  spec in_last_bank = after_text(progress_of(old banks), text.size, bank_size)
+  claim if result is none {
+    in_last_bank.banks > max_banks
+  } else {
+    is_no_further(progress_of(banks), in_last_bank)
+  }
+
   bank = banks.find_where(each => each.size + text.size < bank_size) else banks.size
   if bank >= max_banks { return none }
   if bank == banks.size { banks.push([]) }
@@ -47,6 +70,11 @@ fn store(edit banks: List<List<u8>>, bank_size: BankSize, text: [u8]) -> Place? 
   banks[bank].extend(text)
   banks[bank].push(0)
   Place { bank, offset }
+}
+
+// How many texts come up to and including the last of the first `done` hosts in a rising order.
+spec fn passed(order: [Size], done: Int) -> Int {
+  if order.get(done - 1) is some(host) { host + 1 } else { 0 }
 }
 
 // Stores the hosts in this order, and points each text into its host.
@@ -57,18 +85,30 @@ fn pack_in_order(texts: [Str], hosts: [Size], order: [Size], bank_size: BankSize
   }
 
   claim if result is some(layout) { is_sound(layout, texts, bank_size) }
+  claim if is_rising(order) { is_as_small_as_old(result, texts, bank_size) }
 
   var banks = List<List<u8>>()
   var stored: List<Place?> = List.filled(texts.size, none)
-  for host in order {
+  for done, host in order {
     invariant stored.size == texts.size and are_within_limits(banks, bank_size)
     invariant every at in 0..texts.size {
       if stored[at] is some(place) { holds(banks, place, texts[at].bytes) }
     }
 
+    invariant done == 0 or order[done - 1] < texts.size
+    invariant if is_rising(order) {
+      is_no_further(progress_of(banks), after_texts(texts[..passed(order, done)], bank_size))
+    }
+
+    proof if is_rising(order) and host < texts.size {
+      more_texts_go_further(texts, passed(order, done), host, bank_size)
+      more_texts_go_further(texts, host + 1, texts.size, bank_size)
+    }
+
     stored[host] = try store(edit banks, bank_size, texts[host].bytes)
   }
 
+  proof more_texts_go_further(texts, passed(order, order.size), texts.size, bank_size)
   var places = List<Place>()
   for at, host in hosts {
     invariant places.size == at
@@ -90,6 +130,11 @@ fn pack_in_order(texts: [Str], hosts: [Size], order: [Size], bank_size: BankSize
 // shorter than a bank.
 pub fn pack(texts: [Str], bank_size: BankSize) -> Layout {
   claim if succeeds { is_sound(result, texts, bank_size) }
+  claim if succeeds {
+    result.banks.size <= after_texts(texts, bank_size).banks
+  } else {
+    after_texts(texts, bank_size).banks > max_banks
+  }
 
   hosts = endings.find_hosts(texts)
   var order = hosts.sorted()

@@ -1,8 +1,9 @@
 // The new writer. legacy/strtab.h describes the format.
 
 import ./banks { Place }
-import ./catalog { BankSize, Catalog, Language, Message, are_valid_languages, is_valid }
+import ./catalog { BankSize, Catalog, Language, Message, are_valid_languages, is_valid, max_banks }
 import ./fallback { text_for }
+import ./old_packing { after_entries, after_texts, is_no_further, old_bank_count }
 import ./table_format {
   Header, byte_at, header_of, is_string_at, is_table, is_table_for, number_at, pair_at,
 }
@@ -48,9 +49,12 @@ fn list_entries(catalog: Catalog) -> Entries {
     has_entries(result.texts, result.text_of_entry, catalog, at, catalog.languages.size)
   }
 
+  claim after_texts(result.texts, catalog.bank_size).banks <= old_bank_count(catalog)
+
   var texts = List<Str>(), text_of_entry = List<Size>(), positions = Map<Text, Size>()
   for done, message in catalog.messages {
     invariant text_of_entry.size == done * catalog.languages.size
+    invariant is_no_further(after_texts(texts, catalog.bank_size), after_entries(catalog, done, 0))
     invariant every text in text_of_entry { text < texts.size }
     invariant every text, at in positions { at < texts.size and texts[at] == text }
     invariant every at in 0..done {
@@ -59,6 +63,10 @@ fn list_entries(catalog: Catalog) -> Entries {
 
     for language, text in fallback.fill(catalog.languages, message.translations) {
       invariant text_of_entry.size == done * catalog.languages.size + language
+      invariant is_no_further(
+        after_texts(texts, catalog.bank_size),
+        after_entries(catalog, done, language),
+      )
       invariant every each in text_of_entry { each < texts.size }
       invariant every each, at in positions { at < texts.size and texts[at] == each }
       invariant every at in 0..done {
@@ -164,6 +172,10 @@ pub fn write(catalog: Catalog) -> StringTable {
 
   // Every entry leads to its own text, whole within one bank, and there are no other entries.
   claim if succeeds { is_table_for(result.bytes, catalog) }
+
+  // Messages that fitted with the old writer still fit, in no more banks than it used.
+  claim if old_bank_count(catalog) <= max_banks { succeeds }
+  claim if succeeds { header_of(result.bytes).banks <= old_bank_count(catalog) }
 
   entries = list_entries(catalog)
   layout = banks.pack(entries.texts, catalog.bank_size)
