@@ -1,3 +1,4 @@
+import ./catalog { Wording }
 import ./samples { english, english_and_german, message, numbered }
 import ./string_table
 
@@ -82,4 +83,18 @@ test "no message is skipped between the parts" {
     number: found_at,
     ..,
   } and found_at == number
+}
+
+test "tables that fill all 256 banks are compared whole" {
+  messages = numbered(List.filled_by(256, at => at.zero_pad(3)))
+  catalog = Catalog { bank_size: 4, languages: english(), messages }
+  expect compare(catalog, table_for(catalog)) == :one_table(bytes: 2333, banks: 256)
+}
+
+test "with 255 languages, the old writer may only fit one message at a time" {
+  languages = english() + List.filled_by(254, at => Language { tag: "l{at}", fallback: at })
+  translations: List<Wording?> = List.filled_by(255, at => if at == 0 { "abc" } else { none })
+  messages = List.filled_by(3, at => message(at + 1, translations))
+  catalog = Catalog { bank_size: 4, languages, messages }
+  expect compare(catalog, table_for(catalog)) == :several_tables(3)
 }

@@ -3,6 +3,7 @@ import server/scenarios {
   CommandResult, check_all_or_nothing, check_concurrent, read_file, read_file_bytes, remove_file,
   run_command, set_disk_fault, write_file,
 }
+import ./catalog { Wording }
 import ./history { Edit, Key, Product, product_settings }
 import ./legacy { Device, Legacy }
 import ./samples { english_and_german, four_languages, shown }
@@ -70,6 +71,21 @@ test "a removed message's number stays empty until that message comes back" with
     write_file("ui/languages/en.json", `{"open": "Open"}`)
     expect run_command("ui").exit_code == 0
     expect [1, 2, 3].map(number => on_device(number)[0]) == ["(nothing)", "Open", "(nothing)"]
+  })
+}
+
+test "any key keeps its number, and any text reaches the device" (key: Text, text: Wording)
+    with scenarios {
+  with_tool(() => {
+    write_file("ui/strtab.json", settings.replace("16", "{text.size + 1}"))
+    write_file("ui/languages/en.json", json.encode(Map.of_pairs([(copy key, "")])))
+    write_file("ui/languages/de.json", json.encode(Map.of_pairs([(copy key, copy text)])))
+
+    // The second build reads the key back from the ledger.
+    for _ in 0..2 {
+      expect run_command("ui").exit_code == 0
+      expect on_device(1) == ["", text]
+    }
   })
 }
 

@@ -143,6 +143,14 @@ spec fn was_read(messages: [Message], language: Int, own_tag: Str) -> Bool {
   }
 }
 
+spec fn has_unknown_key(first_tag: Str) -> Bool {
+  any parse_translations(tag, _, _) returned originals {
+    tag == first_tag and any parse_translations(_, _, _) returned texts {
+      any key, _ in texts { not originals.has(key) }
+    }
+  }
+}
+
 // Whether the ledger has each message's number, under that message's key.
 pub spec fn are_recorded(messages: [Message], ledger: Ledger) -> Bool {
   every message in messages { ledger.numbers.get(message.key) == message.number }
@@ -186,6 +194,11 @@ pub fn read_catalog<E>(
   // The first language has no gaps, so this also says that the messages are exactly its keys.
   claim if succeeds {
     every at, language in result.languages { was_read(result.messages, at, language.tag) }
+  }
+
+  // Files that can each be read are only refused for a key that the first language doesn't have.
+  claim if fails BadTranslations(_) {
+    parse_translations failed _ or has_unknown_key(settings.languages[0].tag)
   }
 
   first_tag = settings.languages[0].tag
