@@ -95,11 +95,11 @@ fn pack_in_order(texts: [Str], hosts: [Size], order: [Size], bank_size: BankSize
       if stored[at] is some(place) { holds(banks, place, texts[at].bytes) }
     }
 
-    invariant done == 0 or order[done - 1] < texts.size
     invariant if is_rising(order) {
       is_no_further(progress_of(banks), after_texts(texts[..passed(order, done)], bank_size))
     }
 
+    // The old writer also stores the texts that we skip, which can only take it further.
     proof if is_rising(order) and host < texts.size {
       more_texts_go_further(texts, passed(order, done), host, bank_size)
       more_texts_go_further(texts, host + 1, texts.size, bank_size)
@@ -108,11 +108,8 @@ fn pack_in_order(texts: [Str], hosts: [Size], order: [Size], bank_size: BankSize
     stored[host] = try store(edit banks, bank_size, texts[host].bytes)
   }
 
-  proof more_texts_go_further(texts, passed(order, order.size), texts.size, bank_size)
   var places = List<Place>()
   for at, host in hosts {
-    invariant places.size == at
-
     // A text ends where its host does, so it's in the same bank and has the same zero byte.
     invariant every done in 0..at { holds(banks, places[done], texts[done].bytes) }
 

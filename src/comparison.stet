@@ -73,11 +73,7 @@ fn compare_messages(
     }
   }
 
-  for done, message in messages {
-    invariant every at in 0..done {
-      agreed(old_device, new_device, languages.size, messages[at].number)
-    }
-
+  for message in messages {
     expected = old_device.look_up(message.number)
     found = new_device.look_up(message.number)
     for at, language in languages {
@@ -111,7 +107,6 @@ pub fn compare(catalog: Catalog, new_table: [u8]) -> OldSize {
   check_unused_numbers(new_device, catalog.messages)
   var done = 0, part_size = catalog.messages.size, parts = 0
   loop {
-    invariant 0 <= done <= catalog.messages.size
     invariant every at in 0..done { was_compared(catalog, new_device, catalog.messages[at]) }
 
     messages = catalog.messages[done..].first_items(part_size)

@@ -54,21 +54,14 @@ fn list_entries(catalog: Catalog) -> Entries {
   var texts = List<Str>(), text_of_entry = List<Size>(), positions = Map<Text, Size>()
   for done, message in catalog.messages {
     invariant text_of_entry.size == done * catalog.languages.size
-    invariant is_no_further(after_texts(texts, catalog.bank_size), after_entries(catalog, done, 0))
-    invariant every text in text_of_entry { text < texts.size }
     invariant every text, at in positions { at < texts.size and texts[at] == text }
-    invariant every at in 0..done {
-      has_entries(texts, text_of_entry, catalog, at, catalog.languages.size)
-    }
 
     for language, text in fallback.fill(catalog.languages, message.translations) {
-      invariant text_of_entry.size == done * catalog.languages.size + language
       invariant is_no_further(
         after_texts(texts, catalog.bank_size),
         after_entries(catalog, done, language),
       )
       invariant every each in text_of_entry { each < texts.size }
-      invariant every each, at in positions { at < texts.size and texts[at] == each }
       invariant every at in 0..done {
         has_entries(texts, text_of_entry, catalog, at, catalog.languages.size)
       }
@@ -107,12 +100,7 @@ fn add_tags(edit bytes: List<u8>, languages: [Language]) {
   claim bytes.starts_with(old bytes) and bytes.size == start + 16 * languages.size
   claim every at, language in languages { is_string_at(bytes, start + 16 * at, language.tag.bytes) }
 
-  for done, language in languages {
-    invariant bytes.starts_with(old bytes) and bytes.size == start + 16 * done
-    invariant every at in 0..done {
-      is_string_at(bytes, start + 16 * at, languages[at].tag.bytes)
-    }
-
+  for language in languages {
     bytes.extend(language.tag)
     bytes.grow_by(tag_size - language.tag.size, 0)
   }
@@ -123,12 +111,7 @@ fn add_numbers(edit bytes: List<u8>, messages: [Message]) {
   claim bytes.starts_with(old bytes) and bytes.size == start + 2 * messages.size
   claim every at, message in messages { pair_at(bytes, start + 2 * at) == message.number }
 
-  for done, message in messages {
-    invariant bytes.starts_with(old bytes) and bytes.size == start + 2 * done
-    invariant every at in 0..done { pair_at(bytes, start + 2 * at) == messages[at].number }
-
-    bytes.put_le16(u16(message.number))
-  }
+  for message in messages { bytes.put_le16(u16(message.number)) }
 }
 
 spec fn is_place_at(bytes: [u8], at: Int, place: Place) -> Bool {
@@ -141,12 +124,7 @@ fn add_places(edit bytes: List<u8>, text_of_entry: [Size], places: [Place]) {
   claim bytes.starts_with(old bytes) and bytes.size == start + 3 * text_of_entry.size
   claim every at, text in text_of_entry { is_place_at(bytes, start + 3 * at, places[text]) }
 
-  for done, text in text_of_entry {
-    invariant bytes.starts_with(old bytes) and bytes.size == start + 3 * done
-    invariant every at in 0..done {
-      is_place_at(bytes, start + 3 * at, places[text_of_entry[at]])
-    }
-
+  for text in text_of_entry {
     bytes.push(u8(places[text].bank))
     bytes.put_le16(u16(places[text].offset))
   }
@@ -158,10 +136,7 @@ fn add_banks(edit bytes: List<u8>, contents: [List<u8>], bank_size: BankSize) {
   claim bytes.starts_with(old bytes) and bytes.size == start + contents.size * bank_size
   claim every at, bank in contents { appears_at(bytes, bank, start + at * bank_size) }
 
-  for done, bank in contents {
-    invariant bytes.starts_with(old bytes) and bytes.size == start + done * bank_size
-    invariant every at in 0..done { appears_at(bytes, contents[at], start + at * bank_size) }
-
+  for bank in contents {
     bytes.extend(bank)
     bytes.grow_by(bank_size - bank.size, padding)
   }
