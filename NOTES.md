@@ -12,6 +12,8 @@
   name, and only takes the last good table's place after the comparison.
 - **What if only sharing makes the messages fit?** The old writer can't write that table, so it
   writes the messages in several parts, and the new table is compared with each.
+- **Does "every message number" include those that no message has?** It's taken to. The old writer's
+  table returns nothing for them, so a new table that returns anything fails the comparison.
 
 ## Rules that must always hold
 1. The device shows the same bytes for a message number, whichever writer made its table.
@@ -32,6 +34,7 @@
 - A tag is 1 to 15 ASCII letters, digits, hyphens or underscores, and its case matters.
 - If strings.bin isn't a table, or has a number that the ledger lacks, the build is refused.
 - A refused build changes no file. One that fails later may have recorded new numbers, and may leave
-  strings.bin.unchecked behind for the next build to replace.
+  strings.bin.unchecked behind for the next build to replace. If it fails or is cut off during the
+  final rename, the last good table may be the new one, which has passed the comparison.
 - A second build of the same folder waits for the first.
 - The same input always gives the same table.

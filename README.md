@@ -3,7 +3,8 @@
 Builds the table in which a small device looks up its screen messages, in place of the old C writer
 in legacy/. It fills missing translations from fallback languages, lets a string share the ending of
 a longer one, and packs the strings into banks. It writes the table and prints a space report, and
-then looks up every message in both writers' tables with the old C lookup.
+then looks up every message in both writers' tables with the old C lookup, and every other number in
+the new one.
 
     stet build
     tmp/main example
@@ -29,26 +30,49 @@ written, and 3 if the two tables differ. The table is written as strings.bin.unc
 becomes strings.bin once the two agree.
 
 ## What's proved
-- A message that's in the ledger keeps its number, and no other message is given that number. The
-  ledger that's handed over to be saved has every number that was read, and that step comes before
-  the one that saves a table.
-- When a message's gaps are filled, a language that has a translation keeps it, and one that doesn't
-  gets what its fallback shows.
-- In the packed banks, each string is whole at the place that it's given, with its zero byte, inside
-  one bank. No bank is larger than the bank size, and there are at most 256.
-- The step that replaces strings.bin only runs after the comparison has passed.
+The proofs don't rule out a panic, and take the files' contents to be what Stet's `io` and `json`
+libraries say they are.
+
+- **Reading.** The messages are exactly the first language's keys. Each translation is read from its
+  language's file and lands under its own key, and there's a gap only where the file has nothing.
+  Each language has the fallback that the settings name, or else the first language. Translations
+  that parse are only refused for a text that's too long or a key that the first language lacks.
+- **The table's bytes.** The table that's saved has just those languages and those messages'
+  numbers, in rising order. Each entry leads to the language's own translation if it has one, and
+  otherwise to what its fallback shows. That string and its zero byte are inside one bank. The banks
+  have the size in the settings, and there are at most 256.
+- **Space.** Messages that the old writer can fit still fit, in no more banks than it takes.
+- **Numbers.** The ledger that's saved keeps every number that was read, under the same key, and no
+  two keys have the same number. It has every number in the new table, under that message's key, and
+  is saved before the table is. Its text reads back as the same numbers. No number is given out
+  until the ledger has been found to have all those in strings.bin, if that's there.
+- **The comparison.** It only passes once the old lookup has returned the same string from both
+  writers' tables for every message in every language, and has found no other number in the new one.
+- **Publishing.** strings.bin is only replaced by renaming strings.bin.unchecked, after that has
+  been saved, read back, and has passed the comparison with the messages that were read. The only
+  other file that the command saves is the ledger.
+
+### Where the proofs stop
+- Nothing is proved about the C code or its glue. "The table's bytes" is proved against a
+  description of the format (src/table_format.stet), and "Space" against one of the old writer's
+  packing (src/old_packing.stet). That those match the C code is only tested.
+- They're about one build, and suppose that nothing else changes the folder during it. A line that's
+  removed from numbers.json is only noticed if its number is in strings.bin, and a number that's
+  moved to another key by hand isn't noticed.
 
 ## What's checked on every run
-The saved table is read back, and the old lookup has to return the same bytes from it and from the
-old writer's, for every message in every language. That covers turning the banks into the table's
-bytes, which isn't proved. The old writer follows the fallbacks with its own code. Every other number
-from 0 to 65,535, such as a removed message's, has to return nothing from the new table.
+That the old lookup really returns the same bytes from both tables, for every message in every
+language. The old writer follows the fallbacks with its own code. Every other number from 0 to
+65,535, such as a removed message's, has to return nothing from the new table.
 
 ## What's only tested
-- The C code, the comparison itself, the report, and reading and writing the files. Both writers
-  get their texts and numbers from the same reader, so the comparison wouldn't show a fault in it.
-- That every ending that can be shared is, and that packing never takes more banks than the old
-  writer does. It may take more than the fewest possible.
+- The C code and its glue, which has the loop that tries every number. That the old writer's table
+  has no numbers but those that it's given, and that a right table passes the comparison.
+- Histories of builds, in which messages are added, removed, brought back, reworded and reordered,
+  and some builds fail. They're drawn at random, and compared with a plain model.
+- Which number a new message gets, and that a gap in the numbers isn't filled.
 - Builds that overlap, or are cut off by a kill, a power loss or a disk error.
+- The files' names, what counts as a well-formed file, the report, the messages and the exit codes.
+- That every ending that can be shared is. Packing may take more banks than the fewest possible.
 - The largest tables. With 65,535 messages, 12 languages take about 2 seconds, and 255 take up to
   25 seconds and 1.3 GB (slow/most_languages.sh).
