@@ -191,6 +191,27 @@ test "a file that isn't a table isn't replaced" with scenarios {
   })
 }
 
+test "a damaged table can't vouch for the ledger" with scenarios {
+  with_tool(() => {
+    expect run_command("ui").exit_code == 0
+    var damaged = read_file_bytes("ui/strings.bin") else panic("there's no table")
+    damaged[10] = 1  // The header now counts one message, which hides number 2.
+    write_file("ui/strings.bin", damaged)
+    write_file("ui/numbers.json", `{"lid": 1}`)
+    write_file("ui/languages/en.json", `{"lid": "Lid open", "erase": "Erase", "open": "open"}`)
+    expect_refusal("strings.bin isn't a string table, so it wasn't replaced")
+  })
+}
+
+test "a file that only starts with a table isn't replaced" with scenarios {
+  with_tool(() => {
+    expect run_command("ui").exit_code == 0
+    first_part = read_file_bytes("ui/strings.bin") else panic("there's no table")
+    write_file("ui/strings.bin", concat([first_part, "the rest of a firmware image"]))
+    expect_refusal("strings.bin isn't a string table, so it wasn't replaced")
+  })
+}
+
 test "two builds at once act as if one ran after the other" with scenarios {
   with_tool(() => check_concurrent("ui", "ui"))
 }
