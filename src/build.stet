@@ -7,7 +7,7 @@ import ./ledger { Ledger, keeps_numbers }
 import ./report
 import ./sources { are_recorded }
 import ./string_table
-import ./table_format { header_of, is_table_for, number_at }
+import ./table_format { header_of, is_table, is_table_for, number_at }
 
 pub const settings_name = "strtab.json"
 pub const ledger_name = "numbers.json"
@@ -57,6 +57,7 @@ fn check_against_last_table(folder: Path, ledger: Ledger) {
   claim if succeeds {
     (last io.read(path, _) returned bytes
         and path == table_file(folder)
+        and is_table(bytes)
         and has_numbers_of(ledger, bytes))
       or any io.read(path, _) failed problem {
         path == table_file(folder) and problem.reason is :missing

@@ -171,7 +171,7 @@ pub fn write(catalog: Catalog) -> StringTable {
 
 // Returns the message numbers in a table from either writer, or none if it isn't a table.
 pub fn numbers_in(bytes: [u8]) -> List<Int>? {
-  claim if is_table(bytes) { result is not none }
+  claim is_table(bytes) == (result is not none)
   claim if result is some(numbers) {
     numbers.size == header_of(bytes).messages
       and every at, number in numbers { number == number_at(bytes, at) }
