@@ -1,7 +1,9 @@
 // The new writer. legacy/strtab.h describes the format.
 
 import ./banks { Place }
-import ./catalog { BankSize, Catalog, Language, Message, are_valid_languages, is_valid, max_banks }
+import ./catalog {
+  BankSize, Catalog, Language, Message, are_valid_languages, is_valid, max_bank_size, max_banks,
+}
 import ./fallback { text_for }
 import ./old_packing { after_entries, after_texts, is_no_further, old_bank_count }
 import ./table_format {
@@ -178,9 +180,17 @@ pub fn numbers_in(bytes: [u8]) -> List<Int>? {
   }
 
   if not bytes.starts_with(magic) { return none }
+  bank_size = Int(try bytes.le32(4))
+  bank_count = Int(try bytes.le16(8))
   message_count = Int(try bytes.le16(10))
   language_count = Int(try bytes.get(12))
+  if bank_size > max_bank_size or bank_count > max_banks { return none }
+
+  // The size is all that shows whether the header is right, and so where the numbers are.
   numbers_at = header_size + language_count * tag_size
+  banks_at = numbers_at + 2 * message_count + 3 * (message_count * language_count)
+  if bytes.size != banks_at + bank_count * bank_size { return none }
+
   var numbers = List<Int>()
   for at in 0..message_count { numbers.push(try bytes.le16(numbers_at + 2 * at)) }
   numbers
