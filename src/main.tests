@@ -1,4 +1,5 @@
 // These tests run the real main, and the real C code, on a simulated machine.
+import file_details
 import server/scenarios {
   CommandResult, check_all_or_nothing, check_concurrent, read_file, read_file_bytes, remove_file,
   run_command, set_disk_fault, write_file,
@@ -209,6 +210,16 @@ test "a file that only starts with a table isn't replaced" with scenarios {
     first_part = read_file_bytes("ui/strings.bin") else panic("there's no table")
     write_file("ui/strings.bin", concat([first_part, "the rest of a firmware image"]))
     expect_refusal("strings.bin isn't a string table, so it wasn't replaced")
+  })
+}
+
+test "a strings.bin that's a link is refused, so its target can't go stale" with scenarios {
+  with_tool(() => {
+    expect run_command("ui").exit_code == 0
+    io.rename("ui/strings.bin", "ui/firmware.bin")
+    file_details.make_symlink("firmware.bin", "ui/strings.bin")
+    write_file("ui/languages/de.json", `{"open": "auf"}`)
+    expect_refusal("strings.bin is a link, so it wasn't replaced")
   })
 }
 
