@@ -223,6 +223,31 @@ test "a strings.bin that's a link is refused, so its target can't go stale" with
   })
 }
 
+test "whichever file is a link, it stays one, and its target isn't written over" with scenarios {
+  name = each(settings_name, ledger_name, table_name, unchecked_name)
+  has_target = each(true, false)
+  with_tool(() => {
+    build_and_add_a_message()
+    link: Path = "ui/{name}"
+    if name == unchecked_name { write_file("ui/{name}", "another file") }
+    if has_target { io.rename(link, "ui/target") } else { io.remove(link) }
+    file_details.make_symlink("target", link)
+    before = read_file_bytes("ui/target")
+    last_table = read_file_bytes("ui/strings.bin")
+
+    // A link can be read through, but never written through.
+    is_built = name == settings_name and has_target
+    expect (run_command("ui").exit_code == 0) == is_built
+    expect io.stat_no_follow(link)?.kind == :link
+    expect read_file_bytes("ui/target") == before
+    if is_built {
+      expect on_device(3) == ["Stop", "Stop"]
+    } else {
+      expect read_file_bytes("ui/strings.bin") == last_table
+    }
+  })
+}
+
 test "two builds at once act as if one ran after the other" with scenarios {
   with_tool(() => check_concurrent("ui", "ui"))
 }
