@@ -34,6 +34,8 @@
 - A tag is 1 to 15 ASCII letters, digits, hyphens or underscores, and its case matters.
 - If strings.bin isn't a table, or has a number that the ledger lacks, the build is refused. A file
   that's longer or shorter than its header says isn't a table.
+- The files that a build writes can't be symbolic links, so link to strings.bin and not from it. The
+  files that it only reads can be, if they lead to somewhere inside the folder.
 - A refused build changes no file. One that fails later may have recorded new numbers, and may leave
   strings.bin.unchecked behind for the next build to replace. If it fails or is cut off during the
   final rename, the last good table may be the new one, which has passed the comparison.

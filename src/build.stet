@@ -16,6 +16,7 @@ pub const unchecked_name = "strings.bin.unchecked"
 
 pub data NoLedger {}
 pub data NotATable {}
+pub data LinkedTable {}
 pub data UnrecordedNumber { number: Int }
 
 fn settings_file(folder: Path) -> Path { "{folder}/{settings_name}" }
@@ -42,6 +43,11 @@ fn load_ledger(folder: Path) -> Ledger {
   }
 
   Ledger.parse(contents)
+}
+
+// Saving refuses a link, but renaming would replace it, and leave its target with the old texts.
+fn refuse_linked_table(folder: Path) {
+  if io.stat_no_follow(table_file(folder))?.kind == :link { fail LinkedTable {} }
 }
 
 // Whether every number in a table belongs to some key in the ledger.
@@ -162,6 +168,7 @@ pub fn run(folder: Path) {
   _lock = io.lock("{folder}/")
   settings = sources.parse_settings(io.read(settings_file(folder)))
   var ledger = load_ledger(folder)
+  refuse_linked_table(folder)
   check_against_last_table(folder, ledger)
   catalog = sources.read_catalog(settings, edit ledger, tag => io.read(language_file(folder, tag)))
   written = string_table.write(catalog)

@@ -59,6 +59,7 @@ fn main() -> u8 {
       sources.BadTranslations(e) => "languages/{e.tag}.json: {e.reason}"
       build.NoLedger(_) => "{ledger_name} is missing. {no_ledger_advice}"
       build.NotATable(_) => "{table_name} isn't a string table, so it wasn't replaced"
+      build.LinkedTable(_) => "{table_name} is a link, so it wasn't replaced"
       build.UnrecordedNumber(e) =>
         "{table_name} has message {e.number}, which has to be added to {ledger_name}"
       ledger.Unreadable(e) => "{ledger_name}: {e.reason}"
