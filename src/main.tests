@@ -185,6 +185,19 @@ test "taking over from the old writer needs all of its numbers, and keeps them" 
   })
 }
 
+test "a message that shipped as number 0 keeps it" with scenarios {
+  with_tool(() => {
+    var shipped = Legacy.write(16, english_and_german(), [samples.message(1, ["Lid", none])]).bytes
+    shipped[45] = 0  // This is the low byte of its number.
+    write_file("ui/strings.bin", shipped)
+    expect_refusal("strings.bin has message 0, which has to be added to numbers.json")
+
+    write_file("ui/numbers.json", `{"lid": 0}`)
+    expect run_command("ui").exit_code == 0
+    expect [0, 1].map(number => on_device(number)[0]) == ["Lid open", "open"]
+  })
+}
+
 test "a file that isn't a table isn't replaced" with scenarios {
   with_tool(() => {
     write_file("ui/strings.bin", "some other firmware image")
