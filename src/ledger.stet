@@ -14,6 +14,9 @@ pub type Ledger { pub readonly numbers: Map<Text, Number> = Map(), pub readonly 
     every other_key, other_number in @numbers { key == other_key or number != other_number }
   }
 
+// Any number that fits a table's two bytes may have shipped, so the ledger has to hold it.
+claim every shipped: u16 { Number.of(shipped) is not none }
+
 pub data Unreadable { reason: Text }
 pub data SharedNumber { number: Number, first_key: Text, second_key: Text }
 pub data OutOfNumbers { key: Text }
