@@ -25,7 +25,8 @@
 
 ## Other rules
 - New messages are numbered from above the highest number in the ledger, in the order of the first
-  language's file. A gap in the numbers is never filled.
+  language's file. A gap in the numbers is never filled. The first is 1, so a message only has 0 if
+  the ledger lists it.
 - A missing numbers.json or language file is refused, and never taken for an empty one.
 - A key that the first language doesn't have is refused in the others, so a message has to be removed
   from every file. A repeated key, a `null` and an unknown setting are refused too.

@@ -23,7 +23,8 @@ For a new product, start numbers.json as `{}`. To take over from the old writer,
 number that has ever shipped, and put the last table at strings.bin, so that the command can tell
 you if you've missed one of its numbers.
 
-The format allows 255 languages, numbers from 1 to 65,535, and 256 banks of up to 65,536 bytes.
+The format allows 255 languages, 65,535 messages with numbers from 0 to 65,535, and 256 banks of up
+to 65,536 bytes.
 
 It exits with 1 if the input is refused, 2 for a wrong argument or a file that can't be read or
 written, and 3 if the two tables differ. The table is written as strings.bin.unchecked, and only

@@ -3,11 +3,12 @@
 // These limits come from the widths of the table's fields, in legacy/strtab.h.
 pub const max_languages = 255
 pub const max_number = 65_535
+pub const max_messages = 65_535
 pub const max_bank_size = 65_536
 pub const max_banks = 256
 pub const max_tag_size = 15
 
-pub type Number = Int where 1 <= it <= max_number
+pub type Number = Int where 0 <= it <= max_number
 pub type BankSize = Int where 1 <= it <= max_bank_size
 
 // A zero byte ends a string in the table, so a text can't have one.
@@ -51,6 +52,7 @@ pub spec fn are_in_order(messages: [Message]) -> Bool {
 
 pub spec fn is_valid(catalog: Catalog) -> Bool {
   are_valid_languages(catalog.languages)
+    and catalog.messages.size <= max_messages
     and are_in_order(catalog.messages)
     and every message in catalog.messages {
       is_valid_message(message, catalog.languages.size, catalog.bank_size)

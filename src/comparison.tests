@@ -43,7 +43,7 @@ test "a message that's missing from the new table is found" {
 }
 
 test "a number that no message has is found, wherever it is" {
-  stray = each(2, 6, 8, 65_535)
+  stray = each(0, 2, 6, 8, 65_535)
   var longer = lid_and_door()
   longer.messages.push(message(stray, ["", none]))
   longer.messages.sort_by(each => each.number)

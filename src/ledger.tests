@@ -34,6 +34,6 @@ test "a ledger reads back from its file" (keys: List<Text>) {
 }
 
 test "a damaged file is refused, and not taken for an empty ledger" {
-  contents = each("", `{"on": 1`, `{"on": 1, "on": 2}`, `{"on": 0}`, `{"on": 65536}`, "null", "[]")
+  contents = each("", `{"on": 1`, `{"on": 1, "on": 2}`, `{"on": -1}`, `{"on": 65536}`, "null", "[]")
   expect Ledger.parse(contents) fails Unreadable { .. }
 }

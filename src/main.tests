@@ -102,7 +102,7 @@ test "a refused build says why, and changes nothing" with scenarios {
       `{"lid": "Deckel ist offen"}`,
       `languages/de.json: "lid" takes 17 bytes, and a bank holds 16`,
     ),
-    ("numbers.json", `{"lid": 0}`, `numbers.json: "lid": must be 1 to 65535`),
+    ("numbers.json", `{"lid": -1}`, `numbers.json: "lid": must be 0 to 65535`),
     ("numbers.json", `{"lid": 1, "open": 1}`, `numbers.json: "lid" and "open" both have number 1`),
     (
       "numbers.json",
@@ -187,9 +187,8 @@ test "taking over from the old writer needs all of its numbers, and keeps them" 
 
 test "a message that shipped as number 0 keeps it" with scenarios {
   with_tool(() => {
-    var shipped = Legacy.write(16, english_and_german(), [samples.message(1, ["Lid", none])]).bytes
-    shipped[45] = 0  // This is the low byte of its number.
-    write_file("ui/strings.bin", shipped)
+    shipped = [samples.message(0, ["Lid", none])]
+    write_file("ui/strings.bin", Legacy.write(16, english_and_german(), shipped).bytes)
     expect_refusal("strings.bin has message 0, which has to be added to numbers.json")
 
     write_file("ui/numbers.json", `{"lid": 0}`)

@@ -4,7 +4,7 @@
 import json { Json }
 import ./catalog {
   BankSize, Catalog, Language, Message, Wording, are_in_order, are_valid_languages, is_valid,
-  is_valid_message, max_languages, max_tag_size,
+  is_valid_message, max_languages, max_messages, max_tag_size,
 }
 import ./json_errors
 import ./ledger { Ledger, keeps_numbers }
@@ -151,6 +151,12 @@ spec fn has_unknown_key(first_tag: Str) -> Bool {
   }
 }
 
+spec fn has_too_many_keys(first_tag: Str) -> Bool {
+  any parse_translations(tag, _, _) returned originals {
+    tag == first_tag and originals.size > max_messages
+  }
+}
+
 // Whether the ledger has each message's number, under that message's key.
 pub spec fn are_recorded(messages: [Message], ledger: Ledger) -> Bool {
   every message in messages { ledger.numbers.get(message.key) == message.number }
@@ -160,7 +166,7 @@ pub spec fn are_recorded(messages: [Message], ledger: Ledger) -> Bool {
 fn number_messages(originals: Map<Text, Wording>, edit ledger: Ledger) -> List<Message> {
   claim keeps_numbers(old ledger, ledger)
   claim if succeeds { are_recorded(result, ledger) }
-  claim if succeeds { are_in_order(result) }
+  claim if succeeds { result.size == originals.size and are_in_order(result) }
   claim if succeeds { have_texts(result, 0, originals) }
   claim if succeeds {
     every message in result {
@@ -196,13 +202,21 @@ pub fn read_catalog<E>(
     every at, language in result.languages { was_read(result.messages, at, language.tag) }
   }
 
-  // Files that can each be read are only refused for a key that the first language doesn't have.
+  // Files that can each be read are only refused for a key that the first language doesn't have, or
+  // for more messages than a table can count.
   claim if fails BadTranslations(_) {
-    parse_translations failed _ or has_unknown_key(settings.languages[0].tag)
+    parse_translations failed _
+      or has_unknown_key(settings.languages[0].tag)
+      or has_too_many_keys(settings.languages[0].tag)
   }
 
   first_tag = settings.languages[0].tag
   originals = parse_translations(first_tag, read(first_tag), settings.bank_size)
+  if originals.size > max_messages {
+    reason = "has {originals.size} messages, and a table holds {max_messages}"
+    fail BadTranslations { tag: first_tag, reason }
+  }
+
   var messages = number_messages(originals, edit ledger)
   for position in 1..settings.languages.size {
     invariant are_recorded(messages, ledger) and are_in_order(messages)

@@ -65,6 +65,21 @@ test "a text has to fit in a bank with its zero byte" {
   }
 }
 
+test "a table holds 65,535 messages, though with 0 there's a number for one more" {
+  settings = with_languages(`{"tag": "en"}`)
+  var ledger = Ledger.of(Map.of_pairs([("m0", 0)]))
+  var texts = Map.of_pairs(List.filled_by(65_535, at => ("m{at}", "")))
+  catalog = read_catalog(settings, edit ledger, _ => json.encode(texts).into_bytes())
+  expect catalog.messages.size == 65_535
+
+  texts["last"] = ""
+  expect read_catalog(
+    settings,
+    edit ledger,
+    _ => json.encode(texts).into_bytes(),
+  ) fails BadTranslations { tag: "en", reason: "has 65536 messages, and a table holds 65535" }
+}
+
 test "a translation of an unknown key is refused" {
   expect read_pair(`{"on": "On"}`, `{"om": "An"}`) fails BadTranslations {
     tag: "de",
