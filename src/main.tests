@@ -59,6 +59,14 @@ test "a build saves the table and the numbers, and prints the report and the che
   })
 }
 
+test "the folder can be named in any of the usual ways" with scenarios {
+  folder = each("ui/", "ui/.", "./ui", "ui/./", "ui/languages/..")
+  with_tool(() => {
+    expect run_command(folder).exit_code == 0
+    expect on_device(2) == ["open", "offen"]
+  })
+}
+
 test "a removed message's number stays empty until that message comes back" with scenarios {
   with_tool(() => {
     expect run_command("ui").exit_code == 0
