@@ -111,7 +111,7 @@ fn publish(folder: Path) {
 
 pub fn run(folder: Path) {
   // Nothing is read until the folder has been locked, and each parser is given its own file.
-  claim before io.read(_, _) { io.lock returned _ }
+  claim before io.read(_, _) { io.Folder.lock returned _ }
   claim before sources.parse_settings(contents) { was_just_read(settings_file(folder), contents) }
   claim before sources.parse_translations(tag, contents, _) {
     was_just_read(language_file(folder, tag), contents)
@@ -159,13 +159,26 @@ pub fn run(folder: Path) {
   claim succeeds == (publish returned _)
 
   // Files are only changed by those three steps, each in the one way that its own claims describe.
-  claim never uses files except [files.read, io.lock, save_ledger, save_unchecked, publish]
-  claim never uses files except [files.read, io.lock, io.save, io.rename]
+  claim never uses files except [
+    files.read,
+    io.Folder.open_to_edit,
+    io.Folder.lock,
+    save_ledger,
+    save_unchecked,
+    publish,
+  ]
+  claim never uses files except [
+    files.read,
+    io.Folder.open_to_edit,
+    io.Folder.lock,
+    io.save,
+    io.rename,
+  ]
   claim never uses io.save except [save_ledger, save_unchecked]
   claim never uses io.rename except [publish]
 
   // Two builds at once could each give the next number to a different message.
-  _lock = io.lock("{folder}/")
+  _lock = io.Folder.open_to_edit(folder).lock()
   settings = sources.parse_settings(io.read(settings_file(folder)))
   var ledger = load_ledger(folder)
   refuse_linked_table(folder)
