@@ -1,6 +1,19 @@
 # Notes
 
 ## Open questions about the spec
+- **Should the command catch a wrong edit of numbers.json?** It trusts the ledger, so such an edit
+  can break rule 2 with exit code 0. If a merge replaces `"stop": 2` with `"erase": 2`, number 2 shows
+  Erase. If the line with the highest number is lost after its message was removed, the next new
+  message gets that number. A table has no keys, so the first looks just like renaming a key. To catch
+  both, the command could be given the last release's ledger, and refuse any change to its lines.
+- **Should a takeover be compared with the table that shipped?** Only that table's numbers are
+  checked. The comparison is with a table that the old writer makes from the same files, so two keys
+  that are swapped in the ledger, a language that's left out or a wrong bank size all pass. The
+  alternative is an option that requires the same texts as in strings.bin.
+- **Does any product have texts that aren't UTF-8, or a tag such as sr@latin?** The old writer takes
+  any bytes. The command refuses them, so it can't take over such a product.
+- **Has any product shipped a very high number?** Gaps are never filled, since they may have shipped.
+  So once the ledger has 65,535, no message can be added. The ledger could list free ranges instead.
 - **What makes a message "a different message"?** Its key. Rewording a message keeps its number, and
   so does bringing back a key that was removed. A key that's reused for a new meaning can't be told
   from a rewording, so a new meaning needs a new key.
@@ -36,9 +49,13 @@
 - If strings.bin isn't a table, or has a number that the ledger lacks, the build is refused. A file
   that's longer or shorter than its header says isn't a table.
 - The files that a build writes can't be symbolic links, so link to strings.bin and not from it. The
-  files that it only reads can be, if they lead to somewhere inside the folder.
+  files that it only reads can be, if they stay inside the folder, or for a language's file, inside
+  languages/.
 - A refused build changes no file. One that fails later may have recorded new numbers, and may leave
   strings.bin.unchecked behind for the next build to replace. If it fails or is cut off during the
   final rename, the last good table may be the new one, which has passed the comparison.
+- If the report can't be printed, as after `| head`, the build fails and keeps the last good table.
+- strings.bin is a new file after each build, and doesn't keep the last one's permissions.
+- A file in languages/ that the settings don't list is ignored.
 - A second build of the same folder waits for the first.
 - The same input always gives the same table.

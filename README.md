@@ -21,7 +21,8 @@ Building needs a C compiler, and the program needs the folder main.foreign besid
 
 For a new product, start numbers.json as `{}`. To take over from the old writer, list in it every
 number that has ever shipped, and put the last table at strings.bin, so that the command can tell
-you if you've missed one of its numbers.
+you if you've missed one of its numbers. It can't tell whether you've put each number under the right
+key, so check that yourself.
 
 The format allows 255 languages, 65,535 messages with numbers from 0 to 65,535, and 256 banks of up
 to 65,536 bytes.
@@ -36,17 +37,20 @@ libraries say they are.
 
 - **Reading.** The messages are exactly the first language's keys. Each translation is read from its
   language's file and lands under its own key, and there's a gap only where the file has nothing.
-  Each language has the fallback that the settings name, or else the first language. Translations
-  that parse are only refused for a text that's too long or a key that the first language lacks.
+  Each language has the fallback that the settings name, or else the first language. Well-formed
+  translations are only refused for a text that's too long, a key that the first language lacks, more
+  than 65,535 messages, or a new message when the numbers have run out.
 - **The table's bytes.** The table that's saved has just those languages and those messages'
   numbers, in rising order. Each entry leads to the language's own translation if it has one, and
   otherwise to what its fallback shows. That string and its zero byte are inside one bank. The banks
   have the size in the settings, and there are at most 256.
-- **Space.** Messages that the old writer can fit still fit, in no more banks than it takes.
+- **Space.** If the old writer can fit the messages that were read, they still fit, in no more banks
+  than it takes.
 - **Numbers.** The ledger that's saved keeps every number that was read, under the same key, and no
   two keys have the same number. It has every number in the new table, under that message's key, and
   is saved before the table is. Its text reads back as the same numbers. No number is given out
-  until the ledger has been found to have all those in strings.bin, if that's there.
+  until strings.bin, if it's there, has been found to be a whole table whose numbers are all in the
+  ledger.
 - **The comparison.** It only passes once the old lookup has returned the same string from both
   writers' tables for every message in every language, and has found no other number in the new one.
 - **Publishing.** strings.bin is only replaced by renaming strings.bin.unchecked, after that has
@@ -57,9 +61,10 @@ libraries say they are.
 - Nothing is proved about the C code or its glue. "The table's bytes" is proved against a
   description of the format (src/table_format.stet), and "Space" against one of the old writer's
   packing (src/old_packing.stet). That those match the C code is only tested.
-- They're about one build, and suppose that nothing else changes the folder during it. A line that's
-  removed from numbers.json is only noticed if its number is in strings.bin, and a number that's
-  moved to another key by hand isn't noticed.
+- They're about one build, and suppose that nothing else changes the folder during it. They trust
+  numbers.json, so **a wrong edit or merge there can give a shipped number to a different message.**
+  A line that's removed is only noticed if its number is in strings.bin, and a number that's moved to
+  another key isn't noticed.
 
 ## What's checked on every run
 That the old lookup really returns the same bytes from both tables, for every message in every
@@ -73,7 +78,8 @@ language. The old writer follows the fallbacks with its own code. Every other nu
   and some builds fail. They're drawn at random, and compared with a plain model.
 - Which number a new message gets, and that a gap in the numbers isn't filled.
 - Builds that overlap, or are cut off by a kill, a power loss or a disk error.
+- That a build doesn't replace a link, or write through one.
 - The files' names, what counts as a well-formed file, the report, the messages and the exit codes.
 - That every ending that can be shared is. Packing may take more banks than the fewest possible.
-- The largest tables. With 65,535 messages, 12 languages take about 2 seconds, and 255 take up to
-  25 seconds and 1.3 GB (slow/most_languages.sh).
+- The largest tables. With 65,535 messages, 12 languages take about 2 seconds, and 255 take about
+  25 seconds and 1.3 GB (slow/most_languages.sh). Texts that nearly fill a bank can take longer.
