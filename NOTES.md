@@ -2,18 +2,20 @@
 
 ## Open questions about the spec
 - **Should the command catch a wrong edit of numbers.json?** It trusts the ledger, so such an edit
-  can break rule 2 with exit code 0. If a merge replaces `"stop": 2` with `"erase": 2`, number 2 shows
-  Erase. If the line with the highest number is lost after its message was removed, the next new
-  message gets that number. A table has no keys, so the first looks just like renaming a key. To catch
-  both, the command could be given the last release's ledger, and refuse any change to its lines.
+  can break rule 2 with exit code 0. If a merge replaces `"stop": 2` with `"erase": 2`, number 2
+  shows Erase. If the line with the highest number is lost after its message was removed, the next
+  new message gets that number. A table has no keys, so the first looks just like renaming a key. To
+  catch both, the command could be given the last release's ledger, and refuse any change to its
+  lines.
 - **Should a takeover be compared with the table that shipped?** Only that table's numbers are
   checked. The comparison is with a table that the old writer makes from the same files, so two keys
   that are swapped in the ledger, a language that's left out or a wrong bank size all pass. The
   alternative is an option that requires the same texts as in strings.bin.
 - **Does any product have texts that aren't UTF-8, or a tag such as sr@latin?** The old writer takes
   any bytes. The command refuses them, so it can't take over such a product.
-- **Has any product shipped a very high number?** Gaps are never filled, since they may have shipped.
-  So once the ledger has 65,535, no message can be added. The ledger could list free ranges instead.
+- **Has any product shipped a very high number?** Gaps are never filled, since they may have
+  shipped. So once the ledger has 65,535, no message can be added. The ledger could list free ranges
+  instead.
 - **What makes a message "a different message"?** Its key. Rewording a message keeps its number, and
   so does bringing back a key that was removed. A key that's reused for a new meaning can't be told
   from a rewording, so a new meaning needs a new key.
@@ -41,8 +43,8 @@
   language's file. A gap in the numbers is never filled. The first is 1, so a message only has 0 if
   the ledger lists it.
 - A missing numbers.json or language file is refused, and never taken for an empty one.
-- A key that the first language doesn't have is refused in the others, so a message has to be removed
-  from every file. A repeated key, a `null` and an unknown setting are refused too.
+- A key that the first language doesn't have is refused in the others, so a message has to be
+  removed from every file. A repeated key, a `null` and an unknown setting are refused too.
 - A text is stored as its UTF-8 bytes, unchanged. It can't have a zero byte, and has to be at least
   one byte shorter than a bank.
 - A tag is 1 to 15 ASCII letters, digits, hyphens or underscores, and its case matters.

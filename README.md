@@ -38,8 +38,8 @@ libraries say they are.
 - **Reading.** The messages are exactly the first language's keys. Each translation is read from its
   language's file and lands under its own key, and there's a gap only where the file has nothing.
   Each language has the fallback that the settings name, or else the first language. Well-formed
-  translations are only refused for a text that's too long, a key that the first language lacks, more
-  than 65,535 messages, or a new message when the numbers have run out.
+  translations are only refused for a text that's too long, a key that the first language lacks,
+  more than 65,535 messages, or a new message when the numbers have run out.
 - **The table's bytes.** The table that's saved has just those languages and those messages'
   numbers, in rising order. Each entry leads to the language's own translation if it has one, and
   otherwise to what its fallback shows. That string and its zero byte are inside one bank. The banks
@@ -63,8 +63,8 @@ libraries say they are.
   packing (src/old_packing.stet). That those match the C code is only tested.
 - They're about one build, and suppose that nothing else changes the folder during it. They trust
   numbers.json, so **a wrong edit or merge there can give a shipped number to a different message.**
-  A line that's removed is only noticed if its number is in strings.bin, and a number that's moved to
-  another key isn't noticed.
+  A line that's removed is only noticed if its number is in strings.bin, and a number that's moved
+  to another key isn't noticed.
 
 ## What's checked on every run
 That the old lookup really returns the same bytes from both tables, for every message in every
