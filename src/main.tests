@@ -34,8 +34,9 @@ fn on_device(number: Int) -> List<Text> {
   )
 }
 
-fn saved_state() -> (Text?, List<u8>?) {
-  (read_file("ui/numbers.json"), read_file_bytes("ui/strings.bin"))
+// The name and contents of each file in the folder.
+fn saved_state() -> List<(Text, List<u8>?)> {
+  io.list_names("ui").map(name => ("{name}", read_file_bytes("ui/{name}")))
 }
 
 fn expect_refusal(message: Str) {
@@ -265,6 +266,22 @@ test "whichever file is a link, it stays one, and its target isn't written over"
     } else {
       expect read_file_bytes("ui/strings.bin") == last_table
     }
+  })
+}
+
+// Sets up a product that shipped with go as 1 and stop as 2, and has since swapped stop for erase.
+fn replace_stop_with_erase() {
+  write_file("ui/strtab.json", `{"bank_size": 16, "languages": [{"tag": "en"}]}`)
+  write_file("ui/languages/en.json", `{"go": "Go", "erase": "Erase"}`)
+  write_file("ui/shipped.json", `{"go": 1, "stop": 2}`)
+}
+
+test "a ledger that has moved or lost a shipped number is refused" with scenarios {
+  merged = each(`{"go": 1, "erase": 2}`, `{"go": 1}`)
+  with_tool(() => {
+    replace_stop_with_erase()
+    write_file("ui/numbers.json", merged)
+    expect_refusal(`shipped.json has "stop" as number 2, but numbers.json doesn't`)
   })
 }
 
