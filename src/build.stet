@@ -11,6 +11,7 @@ import ./table_format { header_of, is_table, is_table_for, number_at }
 
 pub const settings_name = "strtab.json"
 pub const ledger_name = "numbers.json"
+pub const shipped_name = "shipped.json"
 pub const table_name = "strings.bin"
 pub const unchecked_name = "strings.bin.unchecked"
 
@@ -21,6 +22,7 @@ pub data UnrecordedNumber { number: Int }
 
 fn settings_file(folder: Path) -> Path { "{folder}/{settings_name}" }
 fn ledger_file(folder: Path) -> Path { "{folder}/{ledger_name}" }
+fn shipped_file(folder: Path) -> Path { "{folder}/{shipped_name}" }
 fn table_file(folder: Path) -> Path { "{folder}/{table_name}" }
 fn unchecked_file(folder: Path) -> Path { "{folder}/{unchecked_name}" }
 fn language_file(folder: Path, tag: Str) -> Path { "{folder}/languages/{tag}.json" }
@@ -43,6 +45,15 @@ fn load_ledger(folder: Path) -> Ledger {
   }
 
   Ledger.parse(contents)
+}
+
+// Whether the ledger has every number in shipped.json under the same key, or there's no such file.
+spec fn has_shipped_numbers(folder: Path, ledger: Ledger) -> Bool {
+  (any Ledger.parse(contents) returned shipped {
+    keeps_numbers(shipped, ledger)
+      and any io.read(path, _) returned got { path == shipped_file(folder) and got == contents }
+  })
+    or any io.stat_no_follow(path) returned found { path == shipped_file(folder) and found is none }
 }
 
 // Saving refuses a link, but renaming would replace it, and leave its target with the old texts.
@@ -130,6 +141,9 @@ pub fn run(folder: Path) {
   claim before save_ledger(into, now) {
     into == folder and last load_ledger(folder) returned was and keeps_numbers(was, now)
   }
+
+  // No build goes on to save anything unless every shipped number still belongs to the same key.
+  claim before save_ledger(_, now) { has_shipped_numbers(folder, now) }
 
   // No table is written until its numbers are safely recorded. It's the table for what was read.
   claim before save_unchecked(into, bytes) {
