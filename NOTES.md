@@ -1,12 +1,6 @@
 # Notes
 
 ## Open questions about the spec
-- **Should the command catch a wrong edit of numbers.json?** It trusts the ledger, so such an edit
-  can break rule 2 with exit code 0. If a merge replaces `"stop": 2` with `"erase": 2`, number 2
-  shows Erase. If the line with the highest number is lost after its message was removed, the next
-  new message gets that number. A table has no keys, so the first looks just like renaming a key. To
-  catch both, the command could be given the last release's ledger, and refuse any change to its
-  lines.
 - **Should a takeover be compared with the table that shipped?** Only that table's numbers are
   checked. The comparison is with a table that the old writer makes from the same files, so two keys
   that are swapped in the ledger, a language that's left out or a wrong bank size all pass. The
@@ -37,12 +31,17 @@
 4. A translation is always shown if there is one, even an empty one. Only a missing one falls back.
 5. Messages that fitted with the old writer still fit, in no more banks than it used.
 6. A build that fails or is cut off leaves the last good table in place.
+7. No build succeeds unless every number in shipped.json still belongs to the same key.
 
 ## Other rules
 - New messages are numbered from above the highest number in the ledger, in the order of the first
   language's file. A gap in the numbers is never filled. The first is 1, so a message only has 0 if
   the ledger lists it.
 - A missing numbers.json or language file is refused, and never taken for an empty one.
+- shipped.json is compared with numbers.json as it's read, so a lost line is refused even if its key
+  would get the same number again. That comes before any refusal about strings.bin.
+- A shipped.json that's a link to a missing file is there but can't be read. One that's a link to
+  numbers.json protects nothing.
 - A key that the first language doesn't have is refused in the others, so a message has to be
   removed from every file. A repeated key, a `null` and an unknown setting are refused too.
 - A text is stored as its UTF-8 bytes, unchanged. It can't have a zero byte, and has to be at least

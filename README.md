@@ -17,6 +17,7 @@ Building needs a C compiler, and the program needs the folder main.foreign besid
 | strtab.json | The `bank_size` in bytes, and the `languages`. Each has a `tag`, and may name an earlier language as its `fallback`. Otherwise it falls back to the first. |
 | languages/TAG.json | Each message's key and text. The first language says which messages there are. In the others, leave a key out to use the fallback. |
 | numbers.json | The ledger: every number that has been given out, by key. The command adds to it. **Commit it, and never remove a line.** |
+| shipped.json | Optional. A copy of numbers.json that you make at each release. The command never writes it. |
 | strings.bin | The table that's written. legacy/strtab.h describes the format. |
 
 For a new product, start numbers.json as `{}`. To take over from the old writer, list in it every
@@ -30,6 +31,16 @@ to 65,536 bytes.
 It exits with 1 if the input is refused, 2 for a wrong argument or a file that can't be read or
 written, and 3 if the two tables differ. The table is written as strings.bin.unchecked, and only
 becomes strings.bin once the two agree.
+
+## Protecting shipped numbers
+At each release, copy the ledger and commit the copy:
+
+    cp ui/numbers.json ui/shipped.json
+
+A build is then refused unless every key in shipped.json has the same number in numbers.json, even
+if its message has been removed. That catches a bad edit or merge. The error gives the lowest number
+that's wrong, with its key, so put that line back in numbers.json. **Numbers given out since
+shipped.json was copied aren't protected by it.**
 
 ## What's proved
 The proofs don't rule out a panic, and take the files' contents to be what Stet's `io` and `json`
@@ -51,6 +62,8 @@ libraries say they are.
   is saved before the table is. Its text reads back as the same numbers. No number is given out
   until strings.bin, if it's there, has been found to be a whole table whose numbers are all in the
   ledger.
+- **Shipped numbers.** If shipped.json is there, nothing is saved unless the ledger that's saved has
+  every one of its numbers under the same key.
 - **The comparison.** It only passes once the old lookup has returned the same string from both
   writers' tables for every message in every language, and has found no other number in the new one.
 - **Publishing.** strings.bin is only replaced by renaming strings.bin.unchecked, after that has
@@ -62,9 +75,9 @@ libraries say they are.
   description of the format (src/table_format.stet), and "Space" against one of the old writer's
   packing (src/old_packing.stet). That those match the C code is only tested.
 - They're about one build, and suppose that nothing else changes the folder during it. They trust
-  numbers.json, so **a wrong edit or merge there can give a shipped number to a different message.**
-  A line that's removed is only noticed if its number is in strings.bin, and a number that's moved
-  to another key isn't noticed.
+  shipped.json, and numbers.json for any number that isn't in shipped.json. So **a wrong edit or
+  merge can still give such a number to a different message.** Its line's removal is only noticed if
+  the number is in strings.bin, and a move to another key isn't noticed.
 
 ## What's checked on every run
 That the old lookup really returns the same bytes from both tables, for every message in every

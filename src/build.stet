@@ -3,7 +3,7 @@
 import io
 import ./catalog { Catalog }
 import ./comparison { OldSize }
-import ./ledger { Ledger, keeps_numbers }
+import ./ledger { Ledger, SharedNumber, Unreadable, keeps_numbers }
 import ./report
 import ./sources { are_recorded }
 import ./string_table
@@ -16,6 +16,7 @@ pub const table_name = "strings.bin"
 pub const unchecked_name = "strings.bin.unchecked"
 
 pub data NoLedger {}
+pub data BadShippedFile { reason: Text }
 pub data NotATable {}
 pub data LinkedTable {}
 pub data UnrecordedNumber { number: Int }
@@ -54,6 +55,25 @@ spec fn has_shipped_numbers(folder: Path, ledger: Ledger) -> Bool {
       and any io.read(path, _) returned got { path == shipped_file(folder) and got == contents }
   })
     or any io.stat_no_follow(path) returned found { path == shipped_file(folder) and found is none }
+}
+
+// A table has no keys, so only the last release's ledger can show that a number has changed hands.
+fn check_against_shipped(folder: Path, ledger: Ledger) {
+  claim if succeeds { has_shipped_numbers(folder, ledger) }
+
+  // A link to a file that's gone also reads as missing, and mustn't turn the check off.
+  if io.stat_no_follow(shipped_file(folder)) is none { return }
+  contents = io.read(shipped_file(folder))
+  shipped = Ledger.parse(contents) catch problem {
+    fail BadShippedFile {
+      reason: match problem {
+        Unreadable(e) => e.reason
+        SharedNumber(e) => e.reason()
+      },
+    }
+  }
+
+  if ledger.lowest_lost_line(shipped) is some(lost) { fail lost }
 }
 
 // Saving refuses a link, but renaming would replace it, and leave its target with the old texts.
@@ -195,6 +215,7 @@ pub fn run(folder: Path) {
   _lock = io.Folder.open_to_edit(folder).lock()
   settings = sources.parse_settings(io.read(settings_file(folder)))
   var ledger = load_ledger(folder)
+  check_against_shipped(folder, ledger)
   refuse_linked_table(folder)
   check_against_last_table(folder, ledger)
   catalog = sources.read_catalog(settings, edit ledger, tag => io.read(language_file(folder, tag)))

@@ -21,6 +21,13 @@ pub data Unreadable { reason: Text }
 pub data SharedNumber { number: Number, first_key: Text, second_key: Text }
 pub data OutOfNumbers { key: Text }
 
+// A line of an earlier ledger that a later one has lost or changed.
+pub data LostLine { key: Text, number: Number }
+
+pub fn SharedNumber.reason(self) -> Text {
+  "{json.quote(@first_key)} and {json.quote(@second_key)} both have number {@number}"
+}
+
 pub fn Ledger.empty() -> Ledger { Ledger {} }
 
 pub fn Ledger.of(numbers: Map<Text, Number>) -> Ledger {
@@ -48,6 +55,27 @@ pub fn Ledger.of(numbers: Map<Text, Number>) -> Ledger {
 // Whether every message that had a number still has the same one.
 pub spec fn keeps_numbers(earlier: Ledger, later: Ledger) -> Bool {
   every key, number in earlier.numbers { later.numbers.get(key) == number }
+}
+
+// Of the earlier ledger's lines that this one doesn't have, returns the one with the lowest number.
+pub fn Ledger.lowest_lost_line(self, earlier: Ledger) -> LostLine? {
+  claim (result is none) == keeps_numbers(earlier, self)
+  claim if result is some(lost) {
+    earlier.numbers.get(lost.key) == lost.number
+      and @numbers.get(lost.key) != lost.number
+      and every key, number in earlier.numbers {
+        if number < lost.number { @numbers.get(key) == number }
+      }
+  }
+
+  var lowest: LostLine? = none
+  for key, number in earlier.numbers {
+    if @numbers.get(key) == number { continue }
+    if lowest is some(lost) and lost.number < number { continue }
+    lowest = LostLine { key, number }
+  }
+
+  lowest
 }
 
 // Returns the message's number, giving it one if it's new. A gap below the highest number isn't

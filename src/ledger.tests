@@ -37,3 +37,12 @@ test "a damaged file is refused, and not taken for an empty ledger" {
   contents = each("", `{"on": 1`, `{"on": 1, "on": 2}`, `{"on": -1}`, `{"on": 65536}`, "null", "[]")
   expect Ledger.parse(contents) fails Unreadable { .. }
 }
+
+test "the lowest number that's lost or moved is found, wherever its line is" {
+  earlier = ledger_of([("wait", 9), ("off", 4), ("on", 0), ("go", 7)])
+  expect earlier.lowest_lost_line(earlier) is none
+  expect earlier.lowest_lost_line(Ledger.empty()) is none
+  expect Ledger.empty().lowest_lost_line(earlier) == LostLine { key: "on", number: 0 }
+  expect ledger_of([("on", 0), ("go", 4), ("off", 7)]).lowest_lost_line(earlier)
+    == LostLine { key: "off", number: 4 }
+}

@@ -6,7 +6,7 @@ import io
 import json { quote }
 import system
 import ./banks
-import ./build { ledger_name, settings_name, table_name, unchecked_name }
+import ./build { ledger_name, settings_name, shipped_name, table_name, unchecked_name }
 import ./catalog { max_banks, max_number }
 import ./comparison
 import ./ledger
@@ -58,13 +58,15 @@ fn main() -> u8 {
       sources.BadSettings(e) => "{settings_name}: {e.reason}"
       sources.BadTranslations(e) => "languages/{e.tag}.json: {e.reason}"
       build.NoLedger(_) => "{ledger_name} is missing. {no_ledger_advice}"
+      build.BadShippedFile(e) => "{shipped_name}: {e.reason}"
       build.NotATable(_) => "{table_name} isn't a string table, so it wasn't replaced"
       build.LinkedTable(_) => "{table_name} is a link, so it wasn't replaced"
       build.UnrecordedNumber(e) =>
         "{table_name} has message {e.number}, which has to be added to {ledger_name}"
       ledger.Unreadable(e) => "{ledger_name}: {e.reason}"
-      ledger.SharedNumber(e) =>
-        "{ledger_name}: {quote(e.first_key)} and {quote(e.second_key)} both have number {e.number}"
+      ledger.SharedNumber(e) => "{ledger_name}: {e.reason()}"
+      ledger.LostLine(e) =>
+        "{shipped_name} has {quote(e.key)} as number {e.number}, but {ledger_name} doesn't"
       ledger.OutOfNumbers(e) =>
         "{quote(e.key)} can't have a number, since {max_number} has been given out"
       banks.OutOfBanks(e) =>

@@ -285,6 +285,84 @@ test "a ledger that has moved or lost a shipped number is refused" with scenario
   })
 }
 
+test "the ledger may have more keys than shipped.json, which is left as it is" with scenarios {
+  recorded = each(`{"go": 1, "stop": 2, "erase": 3}`, `{"stop": 2, "go": 1}`)
+  with_tool(() => {
+    replace_stop_with_erase()
+    write_file("ui/numbers.json", recorded)
+    expect run_command("ui") == CommandResult {
+      exit_code: 0,
+      stdout: """
+        Language  Translated  From fallback
+        en                 2              0
+
+        Bank  Used  Free
+        0        9     7
+
+        Space                     Bytes
+        Strings, without sharing      9
+        Shared as equal strings       0
+        Shared as endings             0
+        Free in banks                 7
+        Header and index             39
+        Table                        55
+
+        Checked 2 messages in 1 language: both writers' tables return the same bytes.
+        The old writer's table takes 55 bytes, with 1 bank.
+
+        """,
+    }
+
+    expect [1, 2, 3].map(number => on_device(number)[0]) == ["Go", "(nothing)", "Erase"]
+    expect read_file("ui/shipped.json") == `{"go": 1, "stop": 2}`
+  })
+}
+
+test "a lost line is named, even if the table shows it or its key would get the same number again"
+    with scenarios {
+  has_table = each(true, false)
+  with_tool(() => {
+    expect run_command("ui").exit_code == 0
+    io.copy_file("ui/numbers.json", "ui/shipped.json")
+    if not has_table { remove_file("ui/strings.bin") }
+    write_file("ui/numbers.json", `{"lid": 1}`)
+    expect_refusal(`shipped.json has "open" as number 2, but numbers.json doesn't`)
+  })
+}
+
+test "shipped.json is refused for whatever numbers.json would be, under its own name"
+    with scenarios {
+  contents = each(`{"go": 1, "stop": 1}`, `{"go": 1, "go": 1}`, `{"go": 65536}`, "null", "[]", "")
+  with_tool(() => {
+    write_file("ui/numbers.json", contents)
+    as_ledger = run_command("ui").stderr.trim().strip_prefix("strtab: numbers.json: ")
+    replace_stop_with_erase()
+    write_file("ui/numbers.json", `{"go": 1, "stop": 2}`)
+    write_file("ui/shipped.json", contents)
+    expect_refusal("shipped.json: {as_ledger else panic("the ledger wasn't refused")}")
+  })
+}
+
+test "a shipped.json that can't be read is never taken for a missing one" with scenarios {
+  kind = each("folder", "broken link", "denied")
+  with_tool(() => {
+    match kind {
+      "folder" => io.make_folders("ui/shipped.json")
+      "broken link" => file_details.make_symlink("gone.json", "ui/shipped.json")
+      else => {
+        write_file("ui/shipped.json", "\{}")
+        scenarios.main_host().edit_disk(disk => { disk.denied = ["ui/shipped.json"] })
+      }
+    }
+
+    before = saved_state()
+    run = run_command("ui")
+    expect run.exit_code == 2 and run.stdout == ""
+    expect run.stderr.starts_with("strtab: ui/shipped.json: ")
+    expect saved_state() == before
+  })
+}
+
 test "two builds at once act as if one ran after the other" with scenarios {
   with_tool(() => check_concurrent("ui", "ui"))
 }
