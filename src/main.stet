@@ -18,6 +18,7 @@ claim never uses files except [build.run]
 // Writes FOLDER/strings.bin, prints a space report, and checks the table with the old C code.
 data Options {
   folder: cli.File,  // has strtab.json, numbers.json and languages/
+  takeover: Bool,    // refuse unless the new table shows just what strings.bin does
 }
 
 Options is cli.Cli { folder as "FOLDER" }

@@ -39,9 +39,9 @@ fn saved_state() -> List<(Text, List<u8>?)> {
   io.list_names("ui").map(name => ("{name}", read_file_bytes("ui/{name}")))
 }
 
-fn expect_refusal(message: Str) {
+fn expect_refusal(message: Str, command: Str = "ui") {
   before = saved_state()
-  expect run_command("ui") == CommandResult { exit_code: 1, stderr: "strtab: {message}\n" }
+  expect run_command(command) == CommandResult { exit_code: 1, stderr: "strtab: {message}\n" }
   expect saved_state() == before
 }
 
@@ -360,6 +360,44 @@ test "a shipped.json that can't be read is never taken for a missing one" with s
     expect run.exit_code == 2 and run.stdout == ""
     expect run.stderr.starts_with("strtab: ui/shipped.json: ")
     expect saved_state() == before
+  })
+}
+
+const takeover_command = "--takeover ui"
+
+// Sets up a product that shipped with the old writer's table, and whose files have no slip in them.
+fn prepare_takeover() {
+  messages = [samples.message(1, ["Go", "Los"]), samples.message(2, ["Stop", none])]
+  write_file("ui/strings.bin", Legacy.write(17, english_and_german(), messages).bytes)
+  write_file("ui/strtab.json", settings.replace("16", "17"))
+  write_file("ui/languages/en.json", `{"go": "Go", "stop": "Stop"}`)
+  write_file("ui/languages/de.json", `{"go": "Los"}`)
+  write_file("ui/numbers.json", `{"go": 1, "stop": 2}`)
+}
+
+test "a takeover with a slip in it is refused, with both sides of the difference" with scenarios {
+  (name, contents, message) = each(
+    (
+      "numbers.json",
+      `{"go": 2, "stop": 1}`,
+      `message 1 in en is "Go" in strings.bin, but would be "Stop"`,
+    ),
+    (
+      "numbers.json",
+      `{"go": 1, "stpo": 2}`,
+      `message 2 in en is "Stop" in strings.bin, but would be nothing`,
+    ),
+    (
+      "strtab.json",
+      `{"bank_size": 17, "languages": [{"tag": "en"}]}`,
+      `the languages are ["en", "de"] in strings.bin, but ["en"] in strtab.json`,
+    ),
+    ("strtab.json", settings, "the bank size is 17 in strings.bin, but 16 in strtab.json"),
+  )
+  with_tool(() => {
+    prepare_takeover()
+    write_file("ui/{name}", contents)
+    expect_refusal(message, takeover_command)
   })
 }
 
