@@ -8,6 +8,7 @@ import ./report
 import ./sources { are_recorded }
 import ./string_table
 import ./table_format { header_of, is_table, is_table_for, number_at }
+import ./takeover { were_found_alike }
 
 pub const settings_name = "strtab.json"
 pub const ledger_name = "numbers.json"
@@ -140,7 +141,7 @@ fn publish(folder: Path) {
   io.rename(unchecked_file(folder), table_file(folder))
 }
 
-pub fn run(folder: Path) {
+pub fn run(folder: Path, is_takeover: Bool) {
   // Nothing is read until the folder has been locked, and each parser is given its own file.
   claim before io.read(_, _) { io.Folder.lock returned _ }
   claim before sources.parse_settings(contents) { was_just_read(settings_file(folder), contents) }
@@ -172,6 +173,15 @@ pub fn run(folder: Path) {
       and is_table_for(bytes, catalog)
       and last save_ledger(_, saved) returned _
       and are_recorded(catalog.messages, saved)
+  }
+
+  // A takeover only writes a table that the device can't tell from the one at strings.bin.
+  claim before save_unchecked(_, bytes) {
+    if is_takeover {
+      last sources.read_catalog returned catalog and any io.read(path, _) returned last_table {
+        path == table_file(folder) and were_found_alike(last_table, bytes, catalog.languages)
+      }
+    }
   }
 
   // The comparison is given what was read, and the table that was saved, as it's read back.

@@ -51,7 +51,7 @@ const no_ledger_advice = "Restore it, or if nothing has ever shipped, create it 
 
 fn main() -> u8 {
   options = cli.read<Options>("strtab") catch e { return cli.report(e) }
-  build.run(options.folder.path()) catch failure {
+  build.run(options.folder.path(), options.takeover) catch failure {
     message = match failure {
       io.Error(e) => return stop(:file_error, e.unquoted())
       comparison.Mismatch(e) => return stop(:tables_differ, describe_mismatch(e))

@@ -2,7 +2,7 @@
 // legacy/strtab.h, and shares no code or constant with the writer, so that one slip can't change
 // both.
 
-import ./catalog { Catalog }
+import ./catalog { Catalog, Language }
 import ./fallback { text_for }
 
 // This is 0 past the end, but `is_table` puts every section within the bytes.
@@ -50,6 +50,12 @@ pub spec fn has_tag(bytes: [u8], language: Int, tag: [u8]) -> Bool {
   tag.size < 16 and is_string_at(bytes, 13 + 16 * language, tag)
 }
 
+// Whether the table has just these languages, in this order.
+pub spec fn has_languages(bytes: [u8], languages: [Language]) -> Bool {
+  header_of(bytes).languages == languages.size
+    and every at, language in languages { has_tag(bytes, at, language.tag.bytes) }
+}
+
 pub spec fn number_at(bytes: [u8], message: Int) -> Int {
   pair_at(bytes, numbers_at(header_of(bytes)) + 2 * message)
 }
@@ -71,9 +77,8 @@ pub spec fn is_table_for(bytes: [u8], catalog: Catalog) -> Bool {
   header = header_of(bytes)
   is_table(bytes)
     and header.bank_size == catalog.bank_size
-    and header.languages == catalog.languages.size
     and header.messages == catalog.messages.size
-    and (every at, language in catalog.languages { has_tag(bytes, at, language.tag.bytes) })
+    and has_languages(bytes, catalog.languages)
     and (every at, message in catalog.messages { number_at(bytes, at) == message.number })
     and every at, message in catalog.messages {
       every language in 0..catalog.languages.size {
