@@ -1,10 +1,6 @@
 # Notes
 
 ## Open questions about the spec
-- **Should a takeover be compared with the table that shipped?** Only that table's numbers are
-  checked. The comparison is with a table that the old writer makes from the same files, so two keys
-  that are swapped in the ledger, a language that's left out or a wrong bank size all pass. The
-  alternative is an option that requires the same texts as in strings.bin.
 - **Does any product have texts that aren't UTF-8, or a tag such as sr@latin?** The old writer takes
   any bytes. The command refuses them, so it can't take over such a product.
 - **Has any product shipped a very high number?** Gaps are never filled, since they may have
@@ -32,6 +28,8 @@
 5. Messages that fitted with the old writer still fit, in no more banks than it used.
 6. A build that fails or is cut off leaves the last good table in place.
 7. No build succeeds unless every number in shipped.json still belongs to the same key.
+8. After a takeover that succeeds, the device shows exactly what it showed before, for every number
+   in every language.
 
 ## Other rules
 - New messages are numbered from above the highest number in the ledger, in the order of the first
@@ -49,6 +47,8 @@
 - A tag is 1 to 15 ASCII letters, digits, hyphens or underscores, and its case matters.
 - If strings.bin isn't a table, or has a number that the ledger lacks, the build is refused. A file
   that's longer or shorter than its header says isn't a table.
+- A takeover names a wrong bank size or wrong languages before it reads any language's file. It names
+  any difference before a number that the ledger lacks, but is still refused for that.
 - The files that a build writes can't be symbolic links, so link to strings.bin and not from it. The
   files that it only reads can be, if they stay inside the folder, or for a language's file, inside
   languages/.

@@ -20,10 +20,7 @@ Building needs a C compiler, and the program needs the folder main.foreign besid
 | shipped.json | Optional. A copy of numbers.json that you make at each release. The command never writes it. |
 | strings.bin | The table that's written. legacy/strtab.h describes the format. |
 
-For a new product, start numbers.json as `{}`. To take over from the old writer, list in it every
-number that has ever shipped, and put the last table at strings.bin, so that the command can tell
-you if you've missed one of its numbers. It can't tell whether you've put each number under the right
-key, so check that yourself.
+For a new product, start numbers.json as `{}`.
 
 The format allows 255 languages, 65,535 messages with numbers from 0 to 65,535, and 256 banks of up
 to 65,536 bytes.
@@ -42,6 +39,20 @@ if its message has been removed. That catches a bad edit or merge. The error giv
 that's wrong, with its key, so put that line back in numbers.json. **Numbers given out since
 shipped.json was copied aren't protected by it.**
 
+## Taking over from the old writer
+List in numbers.json every number that has ever shipped, put the last table at strings.bin, and make
+the first build a takeover:
+
+    strtab --takeover ui
+
+It's refused unless the new table has the same bank size as strings.bin and the same tags in the same
+order, and the old lookup returns the same from both for every number in every language. The error
+gives the first difference, with both sides of it. So add or reword messages afterward, in an
+ordinary build, which doesn't compare its texts with strings.bin.
+
+**A takeover can't tell apart two keys with the same texts,** so check their numbers yourself. Nor
+can it know of a number that only shipped in an earlier table. Once it has passed, make shipped.json.
+
 ## What's proved
 The proofs don't rule out a panic, and take the files' contents to be what Stet's `io` and `json`
 libraries say they are.
@@ -59,11 +70,14 @@ libraries say they are.
   than it takes.
 - **Numbers.** The ledger that's saved keeps every number that was read, under the same key, and no
   two keys have the same number. It has every number in the new table, under that message's key, and
-  is saved before the table is. Its text reads back as the same numbers. No number is given out
+  is saved before the table is. Its text reads back as the same numbers. No number is recorded
   until strings.bin, if it's there, has been found to be a whole table whose numbers are all in the
-  ledger.
+  ledger that was read.
 - **Shipped numbers.** If shipped.json is there, nothing is saved unless the ledger that's saved has
   every one of its numbers under the same key.
+- **A takeover.** It only saves a table with the same bank size and tags as strings.bin, and only
+  once the old lookup has returned the same from both, in every language, for every number that it
+  finds in either.
 - **The comparison.** It only passes once the old lookup has returned the same string from both
   writers' tables for every message in every language, and has found no other number in the new one.
 - **Publishing.** strings.bin is only replaced by renaming strings.bin.unchecked, after that has

@@ -5,7 +5,7 @@ import ./catalog { Catalog }
 import ./comparison { OldSize }
 import ./ledger { Ledger, SharedNumber, Unreadable, keeps_numbers }
 import ./report
-import ./sources { are_recorded }
+import ./sources { Settings, are_recorded }
 import ./string_table
 import ./table_format { header_of, is_table, is_table_for, number_at }
 import ./takeover { were_found_alike }
@@ -18,6 +18,7 @@ pub const unchecked_name = "strings.bin.unchecked"
 
 pub data NoLedger {}
 pub data BadShippedFile { reason: Text }
+pub data NothingToTakeOver {}
 pub data NotATable {}
 pub data LinkedTable {}
 pub data UnrecordedNumber { number: Int }
@@ -103,11 +104,22 @@ fn check_against_last_table(folder: Path, ledger: Ledger) {
   }
 
   bytes = io.read(table_file(folder)) catch io.Error { reason: :missing, .. } { return }
-  in_use = string_table.numbers_in(bytes) else fail NotATable {}
+  outline = string_table.outline_of(bytes) else fail NotATable {}
   recorded = Set.of(ledger.numbers.values().map(number => Int(number)))
-  for number in in_use {
+  for number in outline.numbers {
     if not recorded.has(number) { fail UnrecordedNumber { number } }
   }
+}
+
+// The settings are checked before any text is read, or a bank size that's too small would be
+// reported as a text that's too long.
+fn load_table_to_take_over(folder: Path, settings: Settings) -> List<u8> {
+  bytes = io.read(table_file(folder)) catch io.Error { reason: :missing, .. } {
+    fail NothingToTakeOver {}
+  }
+
+  takeover.check_settings(string_table.outline_of(bytes) else fail NotATable {}, settings)
+  bytes
 }
 
 fn save_ledger(folder: Path, ledger: Ledger) {
@@ -153,9 +165,12 @@ pub fn run(folder: Path, is_takeover: Bool) {
     last sources.parse_settings returned parsed and parsed == settings
   }
 
-  // No number is given out until the ledger has been found to have all of the last table's.
-  claim before sources.read_catalog(_, ledger, _) {
-    last check_against_last_table(folder, checked) returned _ and identical(checked, ledger)
+  // No number is recorded until the ledger that was read has been found to have all of the last
+  // table's.
+  claim before save_ledger(_, _) {
+    last check_against_last_table(folder, checked) returned _
+      and last load_ledger(folder) returned was
+      and identical(checked, was)
   }
 
   // The ledger that's saved has every number that the one on disk had, for the same message.
@@ -224,12 +239,21 @@ pub fn run(folder: Path, is_takeover: Bool) {
   // Two builds at once could each give the next number to a different message.
   _lock = io.Folder.open_to_edit(folder).lock()
   settings = sources.parse_settings(io.read(settings_file(folder)))
-  var ledger = load_ledger(folder)
-  check_against_shipped(folder, ledger)
+  last_ledger = load_ledger(folder)
+  check_against_shipped(folder, last_ledger)
   refuse_linked_table(folder)
-  check_against_last_table(folder, ledger)
+  taken_over = if is_takeover { load_table_to_take_over(folder, settings) } else { none }
+  if not is_takeover { check_against_last_table(folder, last_ledger) }
+
+  var ledger = copy last_ledger
   catalog = sources.read_catalog(settings, edit ledger, tag => io.read(language_file(folder, tag)))
   written = string_table.write(catalog)
+
+  // A takeover has to name its first difference, so it only looks for a missing line after that.
+  if taken_over is some(last_table) {
+    takeover.check_texts(last_table, written.bytes, catalog.languages)
+    check_against_last_table(folder, last_ledger)
+  }
 
   save_ledger(folder, ledger)
   save_unchecked(folder, written.bytes)

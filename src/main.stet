@@ -1,4 +1,4 @@
-// strtab FOLDER
+// strtab [--takeover] FOLDER
 //
 // Builds a device's string table from the translations in a folder.
 import cli
@@ -11,6 +11,7 @@ import ./catalog { max_banks, max_number }
 import ./comparison
 import ./ledger
 import ./sources
+import ./takeover
 
 // With this, the claims on `build.run` cover every file that's changed.
 claim never uses files except [build.run]
@@ -47,6 +48,10 @@ fn describe_stray(stray: comparison.StrayNumber) -> Text {
   "{unchecked_name} has a message {stray.number}, but the old writer's table doesn't"
 }
 
+fn describe_tags(tags: [List<u8>]) -> Text {
+  "[{tags.map(tag => quote(tag.utf8_lossy())).join(", ")}]"
+}
+
 const no_ledger_advice = "Restore it, or if nothing has ever shipped, create it with \{} in it"
 
 fn main() -> u8 {
@@ -60,6 +65,7 @@ fn main() -> u8 {
       sources.BadTranslations(e) => "languages/{e.tag}.json: {e.reason}"
       build.NoLedger(_) => "{ledger_name} is missing. {no_ledger_advice}"
       build.BadShippedFile(e) => "{shipped_name}: {e.reason}"
+      build.NothingToTakeOver(_) => "{table_name} is missing, so there's nothing to take over"
       build.NotATable(_) => "{table_name} isn't a string table, so it wasn't replaced"
       build.LinkedTable(_) => "{table_name} is a link, so it wasn't replaced"
       build.UnrecordedNumber(e) =>
@@ -70,6 +76,13 @@ fn main() -> u8 {
         "{shipped_name} has {quote(e.key)} as number {e.number}, but {ledger_name} doesn't"
       ledger.OutOfNumbers(e) =>
         "{quote(e.key)} can't have a number, since {max_number} has been given out"
+      takeover.OtherBankSize(e) =>
+        "the bank size is {e.was} in {table_name}, but {e.now} in {settings_name}"
+      takeover.OtherLanguages(e) => "the languages are {describe_tags(e.was)} in {table_name}, "
+        + "but {describe_tags(e.now)} in {settings_name}"
+      takeover.OtherText(e) =>
+        "message {e.number} in {e.tag} is {describe(e.was)} in {table_name}, "
+          + "but would be {describe(e.now)}"
       banks.OutOfBanks(e) =>
         "the strings take {e.needed_bytes} bytes, and couldn't be packed into {max_banks} banks"
     }

@@ -24,7 +24,7 @@ data SettingsFile { bank_size: BankSize, languages: ListedLanguages }
 
 SettingsFile is Json
 
-pub type Settings { bank_size: BankSize, languages: List<Language> }
+pub type Settings { pub readonly bank_size: BankSize, pub readonly languages: List<Language> }
   claim are_valid_languages(@languages)
 
 pub data BadSettings { reason: Text }

@@ -7,7 +7,7 @@ import ./catalog {
 import ./fallback { text_for }
 import ./old_packing { after_entries, after_texts, is_no_further, old_bank_count }
 import ./table_format {
-  Header, byte_at, header_of, is_string_at, is_table, is_table_for, number_at, pair_at,
+  Header, byte_at, has_tag, header_of, is_string_at, is_table, is_table_for, number_at, pair_at,
 }
 
 const magic = "STRT"
@@ -171,12 +171,21 @@ pub fn write(catalog: Catalog) -> StringTable {
   }
 }
 
-// Returns the message numbers in a table from either writer, or none if it isn't a table.
-pub fn numbers_in(bytes: [u8]) -> List<Int>? {
+// What a table says about itself, apart from its strings. The old writer's tags needn't be UTF-8.
+pub data Outline { bank_size: Int, tags: List<List<u8>>, numbers: List<Int> }
+
+// Reads a table from either writer, or returns none if it isn't a table.
+pub fn outline_of(bytes: [u8]) -> Outline? {
   claim is_table(bytes) == (result is not none)
-  claim if result is some(numbers) {
-    numbers.size == header_of(bytes).messages
-      and every at, number in numbers { number == number_at(bytes, at) }
+  claim if result is some(outline) {
+    outline.numbers.size == header_of(bytes).messages
+      and every at, number in outline.numbers { number == number_at(bytes, at) }
+  }
+
+  claim if result is some(outline) {
+    outline.bank_size == header_of(bytes).bank_size
+      and outline.tags.size == header_of(bytes).languages
+      and every at, tag in outline.tags { tag.size == 16 or has_tag(bytes, at, tag) }
   }
 
   if not bytes.starts_with(magic) { return none }
@@ -191,7 +200,12 @@ pub fn numbers_in(bytes: [u8]) -> List<Int>? {
   banks_at = numbers_at + 2 * message_count + 3 * (message_count * language_count)
   if bytes.size != banks_at + bank_count * bank_size { return none }
 
-  var numbers = List<Int>()
+  var tags = List<List<u8>>(), numbers = List<Int>()
+  for at in 0..language_count {
+    padded = bytes[header_size + at * tag_size..][..tag_size]
+    tags.push(padded[..padded.find_or_end(0)])
+  }
+
   for at in 0..message_count { numbers.push(try bytes.le16(numbers_at + 2 * at)) }
-  numbers
+  Outline { bank_size, tags, numbers }
 }

@@ -57,14 +57,19 @@ test "the table never has more banks than the old writer's" (rows: Rows, bank_si
   expect write(catalog).used_by_bank.size <= old_table.bank_count
 }
 
-test "the numbers are read back from either writer's table" (rows: Rows, bank_size: SmallBank) {
+test "the outline is read back from either writer's table" (rows: Rows, bank_size: SmallBank) {
   catalog = catalog_of(rows, bank_size)
-  numbers = catalog.messages.map(each => Int(each.number))
-  expect numbers_in(write(catalog).bytes) == numbers
-  expect numbers_in(Legacy.write(bank_size, catalog.languages, catalog.messages).bytes) == numbers
+  outline = Outline {
+    bank_size,
+    tags: catalog.languages.map(language => copy language.tag.bytes),
+    numbers: catalog.messages.map(each => Int(each.number)),
+  }
+
+  expect outline_of(write(catalog).bytes) == outline
+  expect outline_of(Legacy.write(bank_size, catalog.languages, catalog.messages).bytes) == outline
 }
 
 test "no numbers are read from a file that ends before they do" {
   bytes = Legacy.write(8, english(), numbered(["a", "b"])).bytes
-  expect numbers_in(bytes[..each(0..33)]) is none
+  expect outline_of(bytes[..each(0..33)]) is none
 }

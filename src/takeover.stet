@@ -3,7 +3,14 @@
 
 import ./catalog { Language }
 import ./legacy { Device }
+import ./sources { Settings }
+import ./string_table { Outline }
 import ./table_format { has_languages, header_of }
+
+// In each of these, `was` is from the last table, and `now` is what would replace it.
+pub data OtherBankSize { was: Int, now: Int }
+pub data OtherLanguages { was: List<List<u8>>, now: List<List<u8>> }
+pub data OtherText { number: Int, tag: Text, was: List<u8>?, now: List<u8>? }
 
 // Whether both devices were asked for this number, and gave the same answer in every language.
 spec fn answered_alike(last_device: Device, new_device: Device, count: Int, number: Int) -> Bool {
@@ -49,4 +56,47 @@ pub spec fn were_found_alike(last_table: [u8], new_table: [u8], languages: [Lang
     and has_languages(last_table, languages)
     and has_languages(new_table, languages)
     and had_same_texts(last_table, new_table, languages)
+}
+
+pub fn check_settings(last_table: Outline, settings: Settings) {
+  if last_table.bank_size != settings.bank_size {
+    fail OtherBankSize { was: last_table.bank_size, now: settings.bank_size }
+  }
+
+  tags = settings.languages.map(language => copy language.tag.bytes)
+  if last_table.tags != tags { fail OtherLanguages { was: last_table.tags, now: tags } }
+}
+
+fn check_number(last_device: Device, new_device: Device, languages: [Language], number: u16) {
+  claim if succeeds {
+    answered_alike(last_device, new_device, languages.size, number)
+  }
+
+  was = last_device.look_up(number)
+  now = new_device.look_up(number)
+  for at, language in languages {
+    if was[at] != now[at] {
+      fail OtherText { number, tag: language.tag, was: was[at], now: now[at] }
+    }
+  }
+}
+
+// Fails for the lowest number that differs, in the first language in which it does.
+pub fn check_texts(last_table: [u8], new_table: [u8], languages: [Language]) {
+  claim if succeeds { had_same_texts(last_table, new_table, languages) }
+
+  last_device = Device.load(last_table, languages)
+  new_device = Device.load(new_table, languages)
+
+  // Any other number returns nothing from both.
+  var numbers = last_device.numbers_in_use() + new_device.numbers_in_use()
+  numbers.sort()
+  numbers.dedup()
+  for done, number in numbers {
+    invariant every at in 0..done {
+      answered_alike(last_device, new_device, languages.size, numbers[at])
+    }
+
+    check_number(last_device, new_device, languages, number)
+  }
 }
