@@ -483,6 +483,14 @@ test "two builds at once act as if one ran after the other" with scenarios {
   with_tool(() => check_concurrent("ui", "ui"))
 }
 
+test "a takeover isn't misled by a build that changes the table meanwhile" with scenarios {
+  with_tool(() => {
+    prepare_takeover()
+    write_file("ui/languages/de.json", `{"go": "Start"}`)
+    check_concurrent(takeover_command, "ui")
+  })
+}
+
 fn build_and_add_a_message() {
   expect run_command("ui").exit_code == 0
   write_file("ui/languages/en.json", `{"stop": "Stop", "open": "open"}`)

@@ -1,0 +1,109 @@
+import ./catalog { Catalog }
+import ./legacy { Legacy }
+import ./samples { Rows, SmallBank, catalog_of, english, four_languages, message, numbered, shown }
+
+fn old_table_for(catalog: Catalog) -> List<u8> {
+  Legacy.write(catalog.bank_size, catalog.languages, catalog.messages).bytes
+}
+
+fn take_over(last_table: [u8], catalog: Catalog) {
+  check_texts(last_table, string_table.write(catalog).bytes, catalog.languages)
+}
+
+test "the same messages pass, wherever their strings are" (rows: Rows, bank_size: SmallBank) {
+  catalog = catalog_of(rows, bank_size)
+  expect take_over(old_table_for(catalog), catalog) succeeds
+}
+
+// With so few numbers and texts, two products often differ late, or only in where a text comes
+// from.
+const numbers = [0, 1, 255, 256, 65_535]
+
+table Phrase | text: Str {
+  blank      | ""
+  open       | "open"
+  lid_open   | "Lid open"
+}
+
+data Texts { en: Phrase, de: Phrase?, fr: Phrase?, de_at: Phrase? }
+
+// The message that has each of `numbers`, if any does.
+type Product = [Texts?; 5]
+type Position = Int where 0 <= it < 5
+type Slip = swap(Position, Position) | set(Position, Texts?) | set_german(Position, Phrase?)
+type Slips = List<Slip> where it.size <= 3
+
+fn with_slips(take product: Product, slips: Slips) -> Product {
+  for slip in slips {
+    match slip {
+      :swap(first, second) => product.swap(first, second)
+      :set(at, texts) => product[at] = texts
+      :set_german(at, phrase) => if edit product[at] is some(texts) { texts.de = phrase }
+    }
+  }
+
+  product
+}
+
+fn catalog_for(product: Product) -> Catalog {
+  var catalog = Catalog { bank_size: 12, languages: four_languages(), messages: [] }
+  for at, number in numbers {
+    texts = product[at] else continue
+    phrases: List<Phrase?> = [texts.en, texts.de, texts.fr, texts.de_at]
+    catalog.messages.push(message(number, phrases.map(phrase => phrase.map(each => "{each.text}"))))
+  }
+
+  catalog
+}
+
+// What the device should show in a language, worked out without a table.
+fn plain_text(listed: Texts?, language: Int) -> List<u8>? {
+  Texts { en, de, fr, de_at } = try listed
+  copy [en, de else en, fr else en, de_at else de else en][language].text.bytes
+}
+
+test "whatever the slips, just the first difference is found" (shipped: Product, slips: Slips) {
+  last_table = old_table_for(catalog_for(shipped))
+  typed = with_slips(shipped, slips)
+  for at, number in numbers {
+    for position, language in four_languages() {
+      was = plain_text(shipped[at], position)
+      now = plain_text(typed[at], position)
+      if was == now { continue }
+      expect take_over(last_table, catalog_for(typed)) fails OtherText(found)
+        and found == OtherText { number, tag: language.tag, was, now }
+      return
+    }
+  }
+
+  expect take_over(last_table, catalog_for(typed)) succeeds
+}
+
+test "texts are compared as bytes, even if they'd be printed alike" {
+  catalog = Catalog { bank_size: 8, languages: english(), messages: numbered(["\u{fffd}"]) }
+  not_utf8 = old_table_for(catalog).replace("\u{fffd}", [0xe9, 0, 0xff])
+  expect take_over(not_utf8, catalog) fails OtherText { number: 1, .. }
+}
+
+test "with any byte of the last table damaged, a takeover passes just if the device can't tell" {
+  settings = sources.parse_settings(`{"bank_size": 4, "languages": [{"tag": "en"}, {"tag": "de"}]}`)
+  messages = [message(2, ["Off", "Aus"]), message(300, ["", none])]
+  catalog = Catalog { bank_size: 4, languages: settings.languages, messages }
+  whole = old_table_for(catalog)
+  for at in 0..whole.size {
+    for byte in [u8(0), 3, 'f', 0xff] {
+      var bytes = copy whole
+      bytes[at] = byte
+      is_alike = shown(bytes, catalog.languages, 2) == ["Off", "Aus"]
+        and shown(bytes, catalog.languages, 300) == ["", ""]
+      expect passes(bytes, settings, catalog) == is_alike
+    }
+  }
+}
+
+fn passes(last_table: [u8], settings: Settings, catalog: Catalog) -> Bool {
+  outline = string_table.outline_of(last_table) else return false
+  check_settings(outline, settings) catch _ { return false }
+  take_over(last_table, catalog) catch OtherText(_) { return false }
+  true
+}
