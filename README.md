@@ -83,6 +83,8 @@ libraries say they are.
 - **Publishing.** strings.bin is only replaced by renaming strings.bin.unchecked, after that has
   been saved, read back, and has passed the comparison with the messages that were read. The only
   other file that the command saves is the ledger.
+- **Refusals.** A build that has saved anything can only fail for a file that can't be read or
+  written, or in the comparison. So one that's refused has changed no file.
 
 ### Where the proofs stop
 - Nothing is proved about the C code or its glue. "The table's bytes" is proved against a

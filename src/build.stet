@@ -217,6 +217,14 @@ pub fn run(folder: Path, is_takeover: Bool) {
   // A build that succeeds has published its table, and one that fails hasn't finished doing so.
   claim succeeds == (publish returned _)
 
+  // A refused build changes no file. Once anything has been saved, a build can only fail for a file
+  // that can't be read or written, or because the two writers' tables differ.
+  claim succeeds
+    or (fails io.Error(_))
+    or (fails comparison.Mismatch(_))
+    or (fails comparison.StrayNumber(_))
+    or (save_ledger never called and save_unchecked never called and publish never called)
+
   // Files are only changed by those three steps, each in the one way that its own claims describe.
   claim never uses files except [
     files.read,
