@@ -1,12 +1,14 @@
 #!/usr/bin/env python3
 """Builds a table with every message number and nearly all of its 256 banks of 64 KiB, and then
-reads it back with a reader that shares no code with the program or with the old lookup.
+reads it back with a reader that shares no code with the program or with the old lookup. Last,
+it takes that table over.
 
 LANGUAGES sets how many languages there are. slow/ runs this with the most that a table can have.
 """
 import json
 import os
 import random
+import shutil
 import struct
 import subprocess
 
@@ -63,3 +65,24 @@ for language in range(LANGUAGES):
         place = places_at + 3 * (message * LANGUAGES + language)
         bank, offset = struct.unpack_from("<BH", table, place)
         assert banks[bank].startswith(text.encode() + b"\0", offset), (message + 1, language)
+
+
+def take_over():
+    run = subprocess.run([os.environ["PROGRAM"], "--takeover", "ui"], capture_output=True)
+    with open("ui/strings.bin", "rb") as file:
+        assert file.read() == table
+    return run.returncode, run.stdout, run.stderr.decode()
+
+
+# The table can be taken over, and a slip in its very last entry or the ledger's last line is found.
+shutil.copy("ui/numbers.json", "ui/shipped.json")
+assert take_over() == (0, report, "")
+
+last_key = f"m{MESSAGES - 1}"
+write_json(f"languages/{tags[-1]}.json", translations(LANGUAGES - 1) | {last_key: "slip"})
+difference = f'message {MESSAGES} in {tags[-1]} is "{shown[last_key]}" in strings.bin'
+assert take_over() == (1, b"", f'strtab: {difference}, but would be "slip"\n')
+
+write_json("numbers.json", {f"m{at}": at + 1 for at in range(MESSAGES - 1)})
+lost = f'shipped.json has "{last_key}" as number {MESSAGES}'
+assert take_over() == (1, b"", f"strtab: {lost}, but numbers.json doesn't\n")
