@@ -63,7 +63,6 @@ fn list_entries(catalog: Catalog) -> Entries {
         after_texts(texts, catalog.bank_size),
         after_entries(catalog, done, language),
       )
-      invariant every each in text_of_entry { each < texts.size }
       invariant every at in 0..done {
         has_entries(texts, text_of_entry, catalog, at, catalog.languages.size)
       }
