@@ -45,13 +45,14 @@ the first build a takeover:
 
     strtab --takeover ui
 
-It's refused unless the new table has the same bank size as strings.bin and the same tags in the same
-order, and the old lookup returns the same from both for every number in every language. The error
-gives the first difference, with both sides of it. So add or reword messages afterward, in an
+It's refused unless the new table has the same bank size as strings.bin and the same tags in the
+same order, and the old lookup returns the same from both for every number in every language. The
+error gives the first difference, with both sides of it. So add or reword messages afterward, in an
 ordinary build, which doesn't compare its texts with strings.bin.
 
 **A takeover can't tell apart two keys with the same texts,** so check their numbers yourself. Nor
-can it know of a number that only shipped in an earlier table. Once it has passed, make shipped.json.
+can it know of a number that only shipped in an earlier table. Once it has passed, make
+shipped.json.
 
 ## What's proved
 The proofs don't rule out a panic, and take the files' contents to be what Stet's `io` and `json`
@@ -98,17 +99,21 @@ libraries say they are.
 ## What's checked on every run
 That the old lookup really returns the same bytes from both tables, for every message in every
 language. The old writer follows the fallbacks with its own code. Every other number from 0 to
-65,535, such as a removed message's, has to return nothing from the new table.
+65,535, such as a removed message's, has to return nothing from the new table. A takeover also checks
+that the lookup returns the same from the new table as from strings.bin.
 
 ## What's only tested
 - The C code and its glue, which has the loop that tries every number. That the old writer's table
   has no numbers but those that it's given, and that a right table passes the comparison.
 - Histories of builds, in which messages are added, removed, brought back, reworded and reordered,
   and some builds fail. They're drawn at random, and compared with a plain model.
+- That a right ledger passes the check against shipped.json, that a takeover with no difference
+  passes, and which difference an error names. A takeover's slips are drawn at random too.
 - Which number a new message gets, and that a gap in the numbers isn't filled.
 - Builds that overlap, or are cut off by a kill, a power loss or a disk error.
 - That a build doesn't replace a link, or write through one.
 - The files' names, what counts as a well-formed file, the report, the messages and the exit codes.
 - That every ending that can be shared is. Packing may take more banks than the fewest possible.
 - The largest tables. With 65,535 messages, 12 languages take about 2 seconds, and 255 take about
-  25 seconds and 1.3 GB (slow/most_languages.sh). Texts that nearly fill a bank can take longer.
+  25 seconds and 1.3 GB (slow/most_languages.sh). A takeover takes about half as long again. Texts
+  that nearly fill a bank can take longer.
