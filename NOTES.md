@@ -8,12 +8,18 @@ None.
 2. A number that has shipped is never given to a different message, even after its own is removed.
 3. No string crosses from one bank into the next, and no bank is larger than the device's.
 4. A translation is always shown if there is one, even an empty one. Only a missing one falls back.
-5. Messages that fitted with the old writer still fit, in no more banks than it used.
-6. A build that fails or is cut off leaves the last good table in place.
+5. Messages that fitted with the old writer still fit, in no more banks than it used. That goes for
+   each edition, within its `max_banks`.
+6. A build that fails or is cut off leaves the last good table in place. With editions, some may be
+   old and some new, but each is whole and has passed.
 7. No build succeeds unless every number in shipped.json still belongs to the same key.
 8. After a takeover that succeeds, the device shows exactly what it showed before, for every number
-   in every language.
+   in every language of every edition.
 9. A refused build changes no file.
+10. In every edition, a number shows in a language exactly what it would show in a build without
+    editions.
+11. No edition's table has more banks than its limit.
+12. No edition's table is replaced unless every edition has passed.
 
 ## Other rules
 ### Settled by the owner
@@ -61,3 +67,16 @@ None.
 - A file in languages/ that the settings don't list is ignored.
 - A second build of the same folder waits for the first.
 - The same input always gives the same table.
+
+### Editions
+- What's said above of strings.bin and strings.bin.unchecked goes for each edition's files too.
+- An empty `editions` is refused, and so is a `null` for it or for any of an edition's settings.
+- An edition's banks may be larger than the product's, but every text still has to fit the product's.
+- A file's name has the edition's name in the case that strtab.json gives it.
+- Each edition in turn is checked for a text that's too long and then for too many banks. So an
+  earlier edition's banks are named before a later one's text.
+- A leftover strings.bin is checked after the editions' tables. A takeover checks it as any build
+  does, and doesn't compare its texts.
+- A takeover checks every edition's bank size and languages before it reads any language's file, and
+  names a difference in any edition before a number that the ledger lacks.
+- If an edition fails the comparison, the report stops there. Every edition's unchecked file is left.
