@@ -14,8 +14,9 @@ pub type BankSize = Int where 1 <= it <= max_bank_size
 // A zero byte ends a string in the table, so a text can't have one.
 pub type Wording = Text where not it.has(0), "can't have a zero byte"
 
-// `fallback` is the position of an earlier language. Only the first language has none.
-pub data Language { tag: Text, fallback: Size? }
+// `position` is where the product lists the language, and `fallback` is the position of an earlier
+// one. Only the first language has none.
+pub data Language { tag: Text, position: Size, fallback: Size? }
 
 // There's one translation for each language, which is none if it's missing. The first never is.
 pub data Message { number: Number, key: Text, translations: List<Wording?> }
@@ -27,7 +28,8 @@ pub data Catalog { bank_size: BankSize, languages: List<Language>, messages: Lis
 // at the first.
 pub spec fn are_valid_languages(languages: [Language]) -> Bool {
   1 <= languages.size <= max_languages and every at, language in languages {
-    language.tag.size <= max_tag_size
+    language.position == at
+      and language.tag.size <= max_tag_size
       and not language.tag.bytes.has(0)
       and (every earlier in 0..at { languages[earlier].tag != language.tag })
       and if language.fallback is some(earlier) { earlier < at } else { at == 0 }

@@ -39,8 +39,9 @@ spec fn agreed(old_device: Device, new_device: Device, language_count: Int, numb
 
 // Whether the old writer put this message in a table, which agreed with the new one about it.
 spec fn was_compared(catalog: Catalog, new_device: Device, message: Message) -> Bool {
-  any Legacy.write(bank_size, languages, messages) returned old_table {
+  any Legacy.write(bank_size, shown, languages, messages) returned old_table {
     bank_size == catalog.bank_size
+      and shown == catalog.languages
       and languages == catalog.languages
       and messages.has(message)
       and any Device.load(bytes, asked) returned old_device {
@@ -110,7 +111,9 @@ pub fn compare(catalog: Catalog, new_table: [u8]) -> OldSize {
     invariant every at in 0..done { was_compared(catalog, new_device, catalog.messages[at]) }
 
     messages = catalog.messages[done..].first_items(part_size)
-    old_table = Legacy.write(catalog.bank_size, catalog.languages, messages) catch refusal {
+    old_table = Legacy.write(
+      catalog.bank_size, catalog.languages, catalog.languages, messages,
+    ) catch refusal {
       // One message always fits, since there are more banks than languages.
       if refusal is not :out_of_banks or messages.size <= 1 {
         panic("the old writer refused a valid catalog: {refusal.name}")

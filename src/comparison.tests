@@ -92,7 +92,8 @@ test "tables that fill all 256 banks are compared whole" {
 }
 
 test "with 255 languages, the old writer may only fit one message at a time" {
-  languages = english() + List.filled_by(254, at => Language { tag: "l{at}", fallback: at })
+  languages =
+    english() + List.filled_by(254, at => Language { tag: "l{at}", position: at + 1, fallback: at })
   translations: List<Wording?> = List.filled_by(255, at => if at == 0 { "abc" } else { none })
   messages = List.filled_by(3, at => message(at + 1, translations))
   catalog = Catalog { bank_size: 4, languages, messages }

@@ -1,13 +1,17 @@
 // The glue between legacy.stet and the old code in legacy/.
 // files: legacy
-// cc: -Ilegacy legacy/strtab_write.c legacy/strtab_lookup.c
+// cc: -Ilegacy legacy/strtab_lookup.c
 #include <stdlib.h>
 #include <string.h>
 #include "stet.h"
 #include "strtab.h"
 
-static StetOutcome legacy_write(int64_t bank_size, LanguageList languages, MessageList messages,
-                                StetOutcome ok(OldTable result)) {
+// strtab_write can only fall back to a language that's in its table. The writer is included, and
+// not linked, so that its own static text_of can follow a chain through those that are left out.
+#include "strtab_write.c"
+
+static StetOutcome legacy_write(int64_t bank_size, LanguageList shown, LanguageList languages,
+                                MessageList messages, StetOutcome ok(OldTable result)) {
   struct strtab_language *old_languages = stet_allocate(languages.size * sizeof *old_languages);
   for (size_t i = 0; i < languages.size; i++) {
     Language language = languages.data[i];
@@ -15,22 +19,42 @@ static StetOutcome legacy_write(int64_t bank_size, LanguageList languages, Messa
     old_languages[i].fallback = language.fallback.is_some ? (int)language.fallback.value : -1;
   }
 
+  // This holds one message at a time, in all of the product's languages.
+  const char **translations = stet_allocate(languages.size * sizeof *translations);
+  struct strtab_source product = {
+      .bank_size = (size_t)bank_size,
+      .language_count = languages.size,
+      .languages = old_languages,
+      .texts = translations,
+  };
+  if (!is_valid(&product)) return fail_with_Refusal(Refusal_bad_source);
+
+  struct strtab_language *old_shown = stet_allocate(shown.size * sizeof *old_shown);
+  for (size_t i = 0; i < shown.size; i++) {
+    Language language = shown.data[i];
+    if ((size_t)language.position >= languages.size) return fail_with_Refusal(Refusal_bad_source);
+    old_shown[i] = (struct strtab_language){.tag = language.tag.data, .fallback = -1};
+  }
+
   uint16_t *numbers = stet_allocate(messages.size * sizeof *numbers);
-  const char **texts = stet_allocate(messages.size * languages.size * sizeof *texts);
+  const char **texts = stet_allocate(messages.size * shown.size * sizeof *texts);
   for (size_t i = 0; i < messages.size; i++) {
     Message message = messages.data[i];
     if (message.translations.size != languages.size) return fail_with_Refusal(Refusal_bad_source);
     numbers[i] = (uint16_t)message.number;
     for (size_t j = 0; j < languages.size; j++) {
       TextOrNone text = message.translations.data[j];
-      texts[i * languages.size + j] = text.is_some ? text.value.data : NULL;
+      translations[j] = text.is_some ? text.value.data : NULL;
+    }
+    for (size_t j = 0; j < shown.size; j++) {
+      texts[i * shown.size + j] = text_of(&product, 0, (int)shown.data[j].position);
     }
   }
 
   struct strtab_source source = {
       .bank_size = (size_t)bank_size,
-      .language_count = languages.size,
-      .languages = old_languages,
+      .language_count = shown.size,
+      .languages = old_shown,
       .message_count = messages.size,
       .numbers = numbers,
       .texts = texts,

@@ -9,8 +9,9 @@ pub type Refusal = bad_source | text_too_long | out_of_banks
 pub foreign type Device
 
 pub port Legacy {
-  write(bank_size: BankSize, languages: [Language], messages: [Message]) readonly -> OldTable
-    fails Refusal
+  // Writes a table of just the `shown` languages. Their fallbacks go through all the `languages`.
+  write(bank_size: BankSize, shown: [Language], languages: [Language], messages: [Message]) readonly
+    -> OldTable fails Refusal
 
   Device.load(table_bytes: [u8], languages: [Language]) readonly -> Device
 

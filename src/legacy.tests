@@ -1,10 +1,12 @@
 // These tests call the real C code.
 
-import ./samples { english, english_and_german, message, numbered, shown }
+import ./samples {
+  english, english_and_german, four_languages, message, numbered, shown, write_old,
+}
 
 test "the old writer's table, byte for byte" {
   messages = [message(2, ["On", "An"]), message(300, ["OK", none])]
-  written = Legacy.write(8, english_and_german(), messages)
+  written = write_old(8, english_and_german(), messages)
   expect written.bank_count == 2
   expect written.bytes == concat([
     "STRT",
@@ -24,35 +26,52 @@ test "the old writer's table, byte for byte" {
 }
 
 test "a string and its zero byte may fill a bank, but no more" {
-  expect Legacy.write(4, english(), numbered(["abc"])).bank_count == 1
-  expect Legacy.write(4, english(), numbered(["abcd"])) fails :text_too_long
+  expect write_old(4, english(), numbered(["abc"])).bank_count == 1
+  expect write_old(4, english(), numbered(["abcd"])) fails :text_too_long
 }
 
 test "the old writer stops at 256 banks" {
-  expect Legacy.write(2, english(), numbered(List.filled(256, "a"))).bank_count == 256
-  expect Legacy.write(2, english(), numbered(List.filled(257, "a"))) fails :out_of_banks
+  expect write_old(2, english(), numbered(List.filled(256, "a"))).bank_count == 256
+  expect write_old(2, english(), numbered(List.filled(257, "a"))) fails :out_of_banks
 }
 
 test "the old writer refuses a source that it can't follow" {
-  expect Legacy.write(8, english(), [message(2, ["a"]), message(2, ["b"])]) fails :bad_source
-  expect Legacy.write(8, english(), [message(1, [none])]) fails :bad_source
-  expect Legacy.write(8, english(), [message(1, ["a", "b"])]) fails :bad_source
-  expect Legacy.write(8, [Language { tag: "en", fallback: 0 }], []) fails :bad_source
-  expect Legacy.write(8, [Language { tag: "a".repeat(16), fallback: none }], []) fails :bad_source
+  expect write_old(8, english(), [message(2, ["a"]), message(2, ["b"])]) fails :bad_source
+  expect write_old(8, english(), [message(1, [none])]) fails :bad_source
+  expect write_old(8, english(), [message(1, ["a", "b"])]) fails :bad_source
+  expect write_old(8, [Language { tag: "en", position: 0, fallback: 0 }], []) fails :bad_source
+  expect write_old(
+    8,
+    [Language { tag: "a".repeat(16), position: 0, fallback: none }],
+    [],
+  ) fails :bad_source
+}
+
+test "the old writer follows fallbacks through languages that its table leaves out" {
+  languages = four_languages()
+  austrian_and_french = [languages[3], languages[2]]
+  messages = [
+    message(1, ["Too long for a bank", "Januar", "Janvier", "Jaenner"]),
+    message(2, ["Go", "Los", none, none]),
+    message(3, ["OK", none, "", none]),
+  ]
+  bytes = Legacy.write(8, austrian_and_french, languages, messages).bytes
+  expect bytes[13..].starts_with("de-AT")
+  expect shown(bytes, languages, 1) == ["(nothing)", "(nothing)", "Janvier", "Jaenner"]
+  expect shown(bytes, austrian_and_french, 2) == ["Los", "Go"]
+  expect shown(bytes, austrian_and_french, 3) == ["OK", ""]
+  expect Legacy.write(8, austrian_and_french, english(), []) fails :bad_source
 }
 
 fn two_messages() -> List<u8> {
-  Legacy.write(8, english_and_german(), [
-    message(2, ["On", "An"]),
-    message(300, ["OK", none]),
-  ]).bytes
+  write_old(8, english_and_german(), [message(2, ["On", "An"]), message(300, ["OK", none])]).bytes
 }
 
 test "the lookup finds what the old writer wrote, and nothing else" {
   expect shown(two_messages(), english_and_german(), 2) == ["On", "An"]
   expect shown(two_messages(), english_and_german(), 300) == ["OK", "OK"]
   expect shown(two_messages(), english(), each(1, 3, 299, 65_535)) == ["(nothing)"]
-  expect shown(two_messages(), [Language { tag: each("e", "eng"), fallback: none }], 2)
+  expect shown(two_messages(), [Language { tag: each("e", "eng"), position: 0, fallback: none }], 2)
     == ["(nothing)"]
 }
 
@@ -68,7 +87,7 @@ test "a number is in use if the lookup finds it in any language, even if it's 0"
 }
 
 test "the lookup refuses a string that runs into the next bank" {
-  var bytes = Legacy.write(4, english(), numbered(["abc", "d"])).bytes
+  var bytes = write_old(4, english(), numbered(["abc", "d"])).bytes
   expect bytes.ends_with(concat(["abc\0d\0", [0xff, 0xff]]))
   bytes[bytes.size - 5] = 'x'
   expect shown(bytes, english(), 1) == ["(nothing)"]

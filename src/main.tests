@@ -7,7 +7,7 @@ import server/scenarios {
 import ./catalog { Wording }
 import ./history { Edit, Key, Product, product_settings }
 import ./legacy { Device, Legacy }
-import ./samples { english_and_german, four_languages, shown }
+import ./samples { english_and_german, four_languages, shown, write_old }
 
 const settings = `{"bank_size": 16, "languages": [{"tag": "en"}, {"tag": "de"}]}`
 
@@ -155,7 +155,7 @@ test "a table that fails the comparison doesn't replace the last good one" with 
   with_tool(() => {
     expect run_command("ui").exit_code == 0
     write_file("ui/languages/de.json", `{"open": "auf"}`)
-    Legacy.write.answer_next(Legacy.write(16, english_and_german(), [
+    Legacy.write.answer_next(write_old(16, english_and_german(), [
       samples.message(1, ["Lid open", "Deckel"]),
     ]))
     run = run_command("ui")
@@ -184,7 +184,7 @@ test "a table with a stray number doesn't replace the last good one" with scenar
 test "taking over from the old writer needs all of its numbers, and keeps them" with scenarios {
   with_tool(() => {
     shipped = [samples.message(20, ["Lid open", none]), samples.message(21, ["Descale", none])]
-    write_file("ui/strings.bin", Legacy.write(16, english_and_german(), shipped).bytes)
+    write_file("ui/strings.bin", write_old(16, english_and_german(), shipped).bytes)
     write_file("ui/numbers.json", `{"lid": 20}`)
     expect_refusal("strings.bin has message 21, which has to be added to numbers.json")
 
@@ -197,7 +197,7 @@ test "taking over from the old writer needs all of its numbers, and keeps them" 
 test "a message that shipped as number 0 keeps it" with scenarios {
   with_tool(() => {
     shipped = [samples.message(0, ["Lid", none])]
-    write_file("ui/strings.bin", Legacy.write(16, english_and_german(), shipped).bytes)
+    write_file("ui/strings.bin", write_old(16, english_and_german(), shipped).bytes)
     expect_refusal("strings.bin has message 0, which has to be added to numbers.json")
 
     write_file("ui/numbers.json", `{"lid": 0}`)
@@ -368,7 +368,7 @@ const takeover_command = "--takeover ui"
 // Sets up a product that shipped with the old writer's table, and whose files have no slip in them.
 fn prepare_takeover() {
   messages = [samples.message(1, ["Go", "Los"]), samples.message(2, ["Stop", none])]
-  write_file("ui/strings.bin", Legacy.write(17, english_and_german(), messages).bytes)
+  write_file("ui/strings.bin", write_old(17, english_and_german(), messages).bytes)
   write_file("ui/strtab.json", settings.replace("16", "17"))
   write_file("ui/languages/en.json", `{"go": "Go", "stop": "Stop"}`)
   write_file("ui/languages/de.json", `{"go": "Los"}`)

@@ -1,16 +1,20 @@
 // Catalogs that the tests share.
 
-import ./catalog { Catalog, Language, Message, Number, Wording }
-import ./legacy { Device }
+import ./catalog { BankSize, Catalog, Language, Message, Number, Wording }
+import ./legacy { Device, Legacy, OldTable }
 
-pub fn english() -> List<Language> { [Language { tag: "en", fallback: none }] }
+pub fn english() -> List<Language> { [Language { tag: "en", position: 0, fallback: none }] }
 
-pub fn english_and_german() -> List<Language> { english() + [Language { tag: "de", fallback: 0 }] }
+pub fn english_and_german() -> List<Language> {
+  english() + [Language { tag: "de", position: 1, fallback: 0 }]
+}
 
 // French falls back to English, and Austrian German to German.
 pub fn four_languages() -> List<Language> {
-  english_and_german()
-    + [Language { tag: "fr", fallback: 0 }, Language { tag: "de-AT", fallback: 1 }]
+  english_and_german() + [
+    Language { tag: "fr", position: 2, fallback: 0 },
+    Language { tag: "de-AT", position: 3, fallback: 1 },
+  ]
 }
 
 pub fn message(number: Number, translations: List<Wording?>) -> Message {
@@ -20,6 +24,11 @@ pub fn message(number: Number, translations: List<Wording?>) -> Message {
 // Messages in one language, numbered from 1.
 pub fn numbered(texts: [Text]) -> List<Message> {
   List.filled_by(texts.size, at => message(at + 1, [texts[at]]))
+}
+
+// The old writer's table of all these languages.
+pub fn write_old(bank_size: BankSize, languages: [Language], messages: [Message]) -> OldTable {
+  Legacy.write(bank_size, languages, languages, messages)
 }
 
 // What the old lookup finds for a number in each language, as text that's easy to compare.

@@ -89,7 +89,8 @@ pub fn parse_settings(contents: [u8]) -> Settings {
       fail BadSettings { reason: "{listed.tag} is listed twice" }
     }
 
-    languages.push(Language { tag: listed.tag, fallback: find_fallback(listed, languages) })
+    fallback = find_fallback(listed, languages)
+    languages.push(Language { tag: listed.tag, position: done, fallback })
   }
 
   Settings { bank_size: file.bank_size, languages }

@@ -1,12 +1,13 @@
-import ./legacy { Device, Legacy }
+import ./legacy { Device }
 import ./samples {
   Rows, SmallBank, catalog_of, english, english_and_german, message, numbered, shown, spelled,
+  write_old,
 }
 
 test "where nothing can be shared or moved, the table is the old writer's, byte for byte" {
   messages = [message(2, ["Start", "Los"]), message(300, ["On", "An"])]
   catalog = Catalog { bank_size: 16, languages: english_and_german(), messages }
-  expect write(catalog).bytes == Legacy.write(16, catalog.languages, messages).bytes
+  expect write(catalog).bytes == write_old(16, catalog.languages, messages).bytes
 }
 
 test "fallbacks, equal strings and endings take no space" {
@@ -31,7 +32,7 @@ test "the last offset of the largest bank can be reached" {
 test "the old lookup finds the same texts in both tables" (rows: Rows, bank_size: SmallBank) {
   catalog = catalog_of(rows, bank_size)
   written = write(catalog)
-  old_table = Legacy.write(bank_size, catalog.languages, catalog.messages)
+  old_table = write_old(bank_size, catalog.languages, catalog.messages)
   for at, row in rows {
     expected = [row.en, row.de else row.en, row.fr else row.en, row.de_at else row.de else row.en]
     number = catalog.messages[at].number
@@ -46,14 +47,14 @@ test "the old lookup finds the same texts in both tables" (rows: Rows, bank_size
 test "both tables have the messages' numbers, and no others" (rows: Rows, bank_size: SmallBank) {
   catalog = catalog_of(rows, bank_size)
   numbers = catalog.messages.map(each => u16(each.number))
-  old_table = Legacy.write(bank_size, catalog.languages, catalog.messages)
+  old_table = write_old(bank_size, catalog.languages, catalog.messages)
   expect Device.load(write(catalog).bytes, catalog.languages).numbers_in_use() == numbers
   expect Device.load(old_table.bytes, catalog.languages).numbers_in_use() == numbers
 }
 
 test "the table never has more banks than the old writer's" (rows: Rows, bank_size: SmallBank) {
   catalog = catalog_of(rows, bank_size)
-  old_table = Legacy.write(bank_size, catalog.languages, catalog.messages)
+  old_table = write_old(bank_size, catalog.languages, catalog.messages)
   expect write(catalog).used_by_bank.size <= old_table.bank_count
 }
 
@@ -66,10 +67,10 @@ test "the outline is read back from either writer's table" (rows: Rows, bank_siz
   }
 
   expect outline_of(write(catalog).bytes) == outline
-  expect outline_of(Legacy.write(bank_size, catalog.languages, catalog.messages).bytes) == outline
+  expect outline_of(write_old(bank_size, catalog.languages, catalog.messages).bytes) == outline
 }
 
 test "no numbers are read from a file that ends before they do" {
-  bytes = Legacy.write(8, english(), numbered(["a", "b"])).bytes
+  bytes = write_old(8, english(), numbered(["a", "b"])).bytes
   expect outline_of(bytes[..each(0..33)]) is none
 }

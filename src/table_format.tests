@@ -1,21 +1,20 @@
 // The proofs are only as good as this description of the format, so these tests hold it against
 // the old C code.
 
-import ./legacy { Legacy }
 import ./samples {
-  Rows, SmallBank, catalog_of, english, english_and_german, message, numbered, shown,
+  Rows, SmallBank, catalog_of, english, english_and_german, message, numbered, shown, write_old,
 }
 
 test "the old writer's tables fit the description" (rows: Rows, bank_size: SmallBank) {
   catalog = catalog_of(rows, bank_size)
-  old_table = Legacy.write(bank_size, catalog.languages, catalog.messages)
+  old_table = write_old(bank_size, catalog.languages, catalog.messages)
   claim is_table_for(old_table.bytes, catalog)
 }
 
 test "a damaged table fits the description just when the old lookup still finds every text" {
   messages = [message(2, ["Off", "Aus"]), message(300, ["", none])]
   catalog = Catalog { bank_size: 4, languages: english_and_german(), messages }
-  whole = Legacy.write(4, catalog.languages, messages).bytes
+  whole = write_old(4, catalog.languages, messages).bytes
   for at in 0..whole.size {
     for byte in [u8(0), 1, 2, 3, 4, 'f', 0xff] {
       var bytes = copy whole
@@ -30,7 +29,7 @@ test "a damaged table fits the description just when the old lookup still finds 
 test "a string whose letters or zero byte run into the next bank doesn't fit the description" {
   offset = each(0, 1, 2, 3)
   catalog = Catalog { bank_size: 4, languages: english(), messages: numbered(["abc", "abc"]) }
-  var bytes = Legacy.write(4, catalog.languages, catalog.messages).bytes
+  var bytes = write_old(4, catalog.languages, catalog.messages).bytes
 
   // This replaces the two places and the two banks.
   bytes.truncate(bytes.size - 14)

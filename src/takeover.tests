@@ -1,9 +1,10 @@
 import ./catalog { Catalog }
-import ./legacy { Legacy }
-import ./samples { Rows, SmallBank, catalog_of, english, four_languages, message, numbered, shown }
+import ./samples {
+  Rows, SmallBank, catalog_of, english, four_languages, message, numbered, shown, write_old,
+}
 
 fn old_table_for(catalog: Catalog) -> List<u8> {
-  Legacy.write(catalog.bank_size, catalog.languages, catalog.messages).bytes
+  write_old(catalog.bank_size, catalog.languages, catalog.messages).bytes
 }
 
 fn take_over(last_table: [u8], catalog: Catalog) {
