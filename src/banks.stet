@@ -1,6 +1,6 @@
 // Decides which bank holds each string, and where.
 
-import ./catalog { BankSize, max_banks }
+import ./catalog { BankLimit, BankSize, max_banks }
 import ./endings
 import ./old_packing { Progress, after_text, after_texts, is_no_further, more_texts_go_further }
 
@@ -125,12 +125,15 @@ fn pack_in_order(texts: [Str], hosts: [Size], order: [Size], bank_size: BankSize
 
 // Packs the texts into few banks, though not always the fewest possible. Each text has to be
 // shorter than a bank.
-pub fn pack(texts: [Str], bank_size: BankSize) -> Layout {
-  claim if succeeds { is_sound(result, texts, bank_size) }
+pub fn pack(texts: [Str], bank_size: BankSize, limit: BankLimit = max_banks) -> Layout {
+  claim if succeeds {
+    is_sound(result, texts, bank_size) and result.banks.size <= limit
+  }
+
   claim if succeeds {
     result.banks.size <= after_texts(texts, bank_size).banks
   } else {
-    after_texts(texts, bank_size).banks > max_banks
+    after_texts(texts, bank_size).banks > limit
   }
 
   hosts = endings.find_hosts(texts)
@@ -140,11 +143,12 @@ pub fn pack(texts: [Str], bank_size: BankSize) -> Layout {
 
   // Longest first usually needs fewer banks, but not always. The given order is the old writer's,
   // so trying it too means that we never need more banks than it does.
-  if pack_in_order(texts, hosts, order, bank_size) is some(layout) {
+  if pack_in_order(texts, hosts, order, bank_size) is some(layout) and layout.banks.size <= limit {
     if not (longest_first is some(other) and other.banks.size <= layout.banks.size) {
       return layout
     }
   }
 
-  longest_first else fail OutOfBanks { needed_bytes: order.sum(at => texts[at].size + 1) }
+  if take longest_first is some(layout) and layout.banks.size <= limit { return layout }
+  fail OutOfBanks { needed_bytes: order.sum(at => texts[at].size + 1) }
 }

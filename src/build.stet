@@ -1,7 +1,7 @@
 // One build of a folder: what's read, what's saved, and in which order.
 
 import io
-import ./catalog { Catalog }
+import ./catalog { Catalog, Edition }
 import ./comparison { OldSize }
 import ./ledger { Ledger, SharedNumber, Unreadable, keeps_numbers }
 import ./report
@@ -185,7 +185,7 @@ pub fn run(folder: Path, is_takeover: Bool) {
   claim before save_unchecked(into, bytes) {
     into == folder
       and last sources.read_catalog returned catalog
-      and is_table_for(bytes, catalog)
+      and is_table_for(bytes, catalog, Edition.whole(catalog.bank_size, catalog.languages))
       and last save_ledger(_, saved) returned _
       and are_recorded(catalog.messages, saved)
   }
@@ -255,7 +255,7 @@ pub fn run(folder: Path, is_takeover: Bool) {
 
   var ledger = copy last_ledger
   catalog = sources.read_catalog(settings, edit ledger, tag => io.read(language_file(folder, tag)))
-  written = string_table.write(catalog)
+  written = string_table.write(catalog, Edition.whole(catalog.bank_size, catalog.languages))
 
   // A takeover has to name its first difference, so it only looks for a missing line after that.
   if taken_over is some(last_table) {

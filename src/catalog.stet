@@ -10,6 +10,7 @@ pub const max_tag_size = 15
 
 pub type Number = Int where 0 <= it <= max_number
 pub type BankSize = Int where 1 <= it <= max_bank_size
+pub type BankLimit = Int where 1 <= it <= max_banks
 
 // A zero byte ends a string in the table, so a text can't have one.
 pub type Wording = Text where not it.has(0), "can't have a zero byte"
@@ -23,6 +24,19 @@ pub data Message { number: Number, key: Text, translations: List<Wording?> }
 
 // The messages are in order of their numbers.
 pub data Catalog { bank_size: BankSize, languages: List<Language>, messages: List<Message> }
+
+// One table's limits, and the languages that it has, in its own order.
+pub data Edition {
+  name: Text?,
+  languages: List<Language>,
+  bank_size: BankSize,
+  max_banks: BankLimit,
+}
+
+// A product that lists no editions has just this one, which has no name.
+pub fn Edition.whole(bank_size: BankSize, languages: [Language]) -> Edition {
+  Edition { name: none, languages, bank_size, max_banks }
+}
 
 // Whether a table can hold these languages and tell them apart, and every chain of fallbacks ends
 // at the first.
@@ -59,4 +73,11 @@ pub spec fn is_valid(catalog: Catalog) -> Bool {
     and every message in catalog.messages {
       is_valid_message(message, catalog.languages.size, catalog.bank_size)
     }
+}
+
+// Whether each of the edition's languages is one of the product's.
+pub spec fn is_edition_of(edition: Edition, languages: [Language]) -> Bool {
+  1 <= edition.languages.size <= max_languages and every language in edition.languages {
+    language.position < languages.size and languages[language.position] == language
+  }
 }

@@ -1,6 +1,5 @@
 import ./catalog { Wording }
-import ./samples { english, english_and_german, message, numbered }
-import ./string_table
+import ./samples { english, english_and_german, message, numbered, write_new }
 
 fn lid_and_door() -> Catalog {
   messages = [message(1, ["Lid", "Deckel"]), message(7, ["Door", none])]
@@ -16,7 +15,7 @@ fn too_much_for_the_old_writer() -> Catalog {
   }
 }
 
-fn table_for(catalog: Catalog) -> List<u8> { string_table.write(catalog).bytes }
+fn table_for(catalog: Catalog) -> List<u8> { write_new(catalog).bytes }
 
 test "tables that agree pass" {
   expect compare(lid_and_door(), table_for(lid_and_door())) == :one_table(bytes: 85, banks: 2)

@@ -1,6 +1,6 @@
 // Fills the gaps in a message's translations.
 
-import ./catalog { Language, Wording }
+import ./catalog { Catalog, Language, Message, Wording }
 
 // A language's own translation if it has one, or else what its fallback shows.
 pub spec fn text_for(languages: [Language], translations: [Wording?], language: Int) -> [u8] {
@@ -15,6 +15,11 @@ pub spec fn text_for(languages: [Language], translations: [Wording?], language: 
   }
 
   []
+}
+
+// What a language shows for a message. It follows the product's whole chain, in any edition.
+pub spec fn shown_text(catalog: Catalog, message: Message, language: Language) -> [u8] {
+  text_for(catalog.languages, message.translations, language.position)
 }
 
 // Returns the text that each language shows for a message.

@@ -5,12 +5,12 @@ import cli
 import io
 import json { quote }
 import system
-import ./banks
 import ./build { ledger_name, settings_name, shipped_name, table_name, unchecked_name }
-import ./catalog { max_banks, max_number }
+import ./catalog { max_number }
 import ./comparison
 import ./ledger
 import ./sources
+import ./string_table
 import ./takeover
 
 // With this, the claims on `build.run` cover every file that's changed.
@@ -52,6 +52,10 @@ fn describe_tags(tags: [List<u8>]) -> Text {
   "[{tags.map(tag => quote(tag.utf8_lossy())).join(", ")}]"
 }
 
+fn in_edition(edition: Text?, problem: Str) -> Text {
+  if edition is some(name) { "edition {name}: {problem}" } else { problem }
+}
+
 const no_ledger_advice = "Restore it, or if nothing has ever shipped, create it with \{} in it"
 
 fn main() -> u8 {
@@ -83,8 +87,15 @@ fn main() -> u8 {
       takeover.OtherText(e) =>
         "message {e.number} in {e.tag} is {describe(e.was)} in {table_name}, "
           + "but would be {describe(e.now)}"
-      banks.OutOfBanks(e) =>
-        "the strings take {e.needed_bytes} bytes, and couldn't be packed into {max_banks} banks"
+      string_table.TextTooLong(e) => in_edition(
+        e.edition,
+        "{quote(e.key)} takes {e.needed_bytes} bytes in {e.tag}, and a bank holds {e.bank_size}",
+      )
+      string_table.TooManyBanks(e) => in_edition(
+        e.edition,
+        "the strings take {e.needed_bytes} bytes, "
+          + "and couldn't be packed into {e.max_banks.with_noun("bank", "banks")}",
+      )
     }
 
     return stop(:refused, message)

@@ -1,8 +1,8 @@
 // How many banks the old writer takes. This is only for claims, and follows `lay_out` in
 // legacy/strtab_write.c.
 
-import ./catalog { Catalog }
-import ./fallback { text_for }
+import ./catalog { Catalog, Edition }
+import ./fallback { shown_text }
 
 // How far a writer has got: its number of banks, and the bytes that it has used in the last one.
 pub spec data Progress { banks: Int, used: Int }
@@ -28,23 +28,33 @@ pub spec fn after_texts(texts: [Str], bank_size: Int) -> Progress {
 }
 
 // The progress after the first `messages` messages, and the first `languages` texts of the next.
-pub spec fn after_entries(catalog: Catalog, messages: Int, languages: Int) -> Progress {
+pub spec fn after_entries(
+  catalog: Catalog,
+  edition: Edition,
+  messages: Int,
+  languages: Int,
+) -> Progress {
   decreases (max(messages, 0), max(languages, 0))
   claim result.banks >= 0 and result.used >= 0
 
-  if languages > 0 and catalog.messages.get(messages) is some(message) {
-    text = text_for(catalog.languages, message.translations, languages - 1)
-    after_text(after_entries(catalog, messages, languages - 1), text.size, catalog.bank_size)
+  if edition.languages.get(languages - 1) is some(language)
+      and catalog.messages.get(messages) is some(message) {
+    text = shown_text(catalog, message, language)
+    after_text(
+      after_entries(catalog, edition, messages, languages - 1),
+      text.size,
+      edition.bank_size,
+    )
   } else if messages > 0 {
-    after_entries(catalog, messages - 1, catalog.languages.size)
+    after_entries(catalog, edition, messages - 1, edition.languages.size)
   } else {
     Progress { banks: 0, used: 0 }
   }
 }
 
 // The old writer refuses the catalog if this is over 256.
-pub spec fn old_bank_count(catalog: Catalog) -> Int {
-  after_entries(catalog, catalog.messages.size, 0).banks
+pub spec fn old_bank_count(catalog: Catalog, edition: Edition) -> Int {
+  after_entries(catalog, edition, catalog.messages.size, 0).banks
 }
 
 pub proof fn more_texts_go_further(texts: [Str], fewer: Int, more: Int, bank_size: Int) {

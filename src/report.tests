@@ -1,4 +1,4 @@
-import ./samples { english_and_german, message }
+import ./samples { english_and_german, message, write_new }
 
 fn lid_catalog() -> Catalog {
   messages = [message(1, ["Lid open", none]), message(2, ["open", "offen"])]
@@ -6,7 +6,7 @@ fn lid_catalog() -> Catalog {
 }
 
 test "the report accounts for every byte" {
-  expect space(lid_catalog(), string_table.write(lid_catalog())) == """
+  expect space(lid_catalog(), write_new(lid_catalog())) == """
     Language  Translated  From fallback
     en                 2              0
     de                 1              1

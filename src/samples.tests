@@ -1,7 +1,8 @@
 // Catalogs that the tests share.
 
-import ./catalog { BankSize, Catalog, Language, Message, Number, Wording }
+import ./catalog { BankLimit, BankSize, Catalog, Edition, Language, Message, Number, Wording }
 import ./legacy { Device, Legacy, OldTable }
+import ./string_table { StringTable }
 
 pub fn english() -> List<Language> { [Language { tag: "en", position: 0, fallback: none }] }
 
@@ -24,6 +25,15 @@ pub fn message(number: Number, translations: List<Wording?>) -> Message {
 // Messages in one language, numbered from 1.
 pub fn numbered(texts: [Text]) -> List<Message> {
   List.filled_by(texts.size, at => message(at + 1, [texts[at]]))
+}
+
+pub fn whole_edition(catalog: Catalog) -> Edition {
+  Edition.whole(catalog.bank_size, catalog.languages)
+}
+
+// The new writer's table of all the catalog's languages.
+pub fn write_new(catalog: Catalog) -> StringTable {
+  string_table.write(catalog, whole_edition(catalog))
 }
 
 // The old writer's table of all these languages.
@@ -64,3 +74,15 @@ pub fn catalog_of(rows: Rows, bank_size: SmallBank) -> Catalog {
 
   Catalog { bank_size, languages: four_languages(), messages }
 }
+
+// An edition with those of `four_languages` that are at these positions.
+pub fn edition_of(positions: [Int], bank_size: BankSize, max_banks: BankLimit = 256) -> Edition {
+  languages = positions.map(at => copy four_languages()[at])
+  Edition { name: "alps", languages, bank_size, max_banks }
+}
+
+// Some of `four_languages`, generated in any order.
+pub type Position = Int where 0 <= it < 4
+pub type Choice = List<Position> where 1 <= it.size <= 6
+
+pub fn positions_in(choice: Choice) -> List<Int> { Set.of(choice.map(at => Int(at))).keys() }

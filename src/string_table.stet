@@ -2,9 +2,10 @@
 
 import ./banks { Place }
 import ./catalog {
-  BankSize, Catalog, Language, Message, are_valid_languages, is_valid, max_bank_size, max_banks,
+  BankLimit, BankSize, Catalog, Edition, Language, Message, is_edition_of, is_valid, max_bank_size,
+  max_banks,
 }
-import ./fallback { text_for }
+import ./fallback { shown_text }
 import ./old_packing { after_entries, after_texts, is_no_further, old_bank_count }
 import ./table_format {
   Header, byte_at, has_tag, header_of, is_string_at, is_table, is_table_for, number_at, pair_at,
@@ -23,6 +24,51 @@ pub data StringTable {
   distinct_bytes: Int,  // What they'd take if only equal strings were shared.
 }
 
+pub data TextTooLong {
+  edition: Text?,
+  key: Text,
+  tag: Text,
+  needed_bytes: Int,
+  bank_size: BankSize,
+}
+
+pub data TooManyBanks { edition: Text?, needed_bytes: Int, max_banks: BankLimit }
+
+// Whether every text that the edition shows for a message fits in one of its banks.
+spec fn fits(catalog: Catalog, edition: Edition, message: Message) -> Bool {
+  every language in edition.languages {
+    shown_text(catalog, message, language).size < edition.bank_size
+  }
+}
+
+spec fn all_fit(catalog: Catalog, edition: Edition) -> Bool {
+  every message in catalog.messages { fits(catalog, edition, message) }
+}
+
+// Fails for the lowest-numbered message that doesn't fit.
+fn check_text_sizes(catalog: Catalog, edition: Edition) {
+  proved require is_valid(catalog) and is_edition_of(edition, catalog.languages)
+  claim succeeds == (edition.bank_size >= catalog.bank_size or all_fit(catalog, edition))
+
+  // Every text was checked against the product's banks as it was read.
+  if edition.bank_size >= catalog.bank_size { return }
+  for message in catalog.messages {
+    filled = fallback.fill(catalog.languages, message.translations)
+    for language in edition.languages {
+      needed_bytes = filled[language.position].size + 1
+      if needed_bytes > edition.bank_size {
+        fail TextTooLong {
+          edition: edition.name,
+          key: message.key,
+          tag: language.tag,
+          needed_bytes,
+          bank_size: edition.bank_size,
+        }
+      }
+    }
+  }
+}
+
 // Each text once, in the order that it first appears, and which of them each of the table's entries
 // shows. There's an entry for each message, and within it for each language.
 type Entries { texts: List<Str>, text_of_entry: List<Size> }
@@ -32,43 +78,48 @@ spec fn has_entries(
   texts: [Str],
   text_of_entry: [Size],
   catalog: Catalog,
+  edition: Edition,
   message: Int,
   count: Int,
 ) -> Bool {
-  0 <= message < catalog.messages.size and every language in 0..count {
-    text_of_entry.get(message * catalog.languages.size + language) is some(text)
-      and text < texts.size
-      and texts[text].bytes
-        == text_for(catalog.languages, catalog.messages[message].translations, language)
-  }
+  0 <= message < catalog.messages.size
+    and count <= edition.languages.size
+    and every language in 0..count {
+      text_of_entry.get(message * edition.languages.size + language) is some(text)
+        and text < texts.size
+        and texts[text].bytes
+          == shown_text(catalog, catalog.messages[message], edition.languages[language])
+    }
 }
 
-fn list_entries(catalog: Catalog) -> Entries {
-  proved require is_valid(catalog)
-  claim result.text_of_entry.size == catalog.messages.size * catalog.languages.size
+fn list_entries(catalog: Catalog, edition: Edition) -> Entries {
+  proved require is_valid(catalog) and is_edition_of(edition, catalog.languages)
+  claim result.text_of_entry.size == catalog.messages.size * edition.languages.size
   claim every text in result.text_of_entry { text < result.texts.size }
   claim every at in 0..catalog.messages.size {
-    has_entries(result.texts, result.text_of_entry, catalog, at, catalog.languages.size)
+    has_entries(result.texts, result.text_of_entry, catalog, edition, at, edition.languages.size)
   }
 
-  claim after_texts(result.texts, catalog.bank_size).banks <= old_bank_count(catalog)
+  claim after_texts(result.texts, edition.bank_size).banks <= old_bank_count(catalog, edition)
 
   var texts = List<Str>(), text_of_entry = List<Size>(), positions = Map<Text, Size>()
   for done, message in catalog.messages {
-    invariant text_of_entry.size == done * catalog.languages.size
+    invariant text_of_entry.size == done * edition.languages.size
     invariant every text, at in positions { at < texts.size and texts[at] == text }
 
-    for language, text in fallback.fill(catalog.languages, message.translations) {
+    filled = fallback.fill(catalog.languages, message.translations)
+    for column, language in edition.languages {
       invariant is_no_further(
-        after_texts(texts, catalog.bank_size),
-        after_entries(catalog, done, language),
+        after_texts(texts, edition.bank_size),
+        after_entries(catalog, edition, done, column),
       )
       invariant every at in 0..done {
-        has_entries(texts, text_of_entry, catalog, at, catalog.languages.size)
+        has_entries(texts, text_of_entry, catalog, edition, at, edition.languages.size)
       }
 
-      invariant has_entries(texts, text_of_entry, catalog, done, language)
+      invariant has_entries(texts, text_of_entry, catalog, edition, done, column)
 
+      text = filled[language.position]
       position = positions.get_or_insert(text, texts.size)
       if position == texts.size { texts.push(text) }
       text_of_entry.push(position)
@@ -78,25 +129,28 @@ fn list_entries(catalog: Catalog) -> Entries {
   Entries { texts, text_of_entry }
 }
 
-fn header_bytes(catalog: Catalog, bank_count: Size) -> List<u8> {
+fn header_bytes(catalog: Catalog, edition: Edition, bank_count: Size) -> List<u8> {
   claim result.size == 13 and result.starts_with("STRT")
   claim header_of(result) == Header {
-    bank_size: catalog.bank_size,
+    bank_size: edition.bank_size,
     banks: bank_count,
     messages: catalog.messages.size,
-    languages: catalog.languages.size,
+    languages: edition.languages.size,
   }
 
   var bytes = copy magic.bytes
-  bytes.put_le32(u32(catalog.bank_size))
+  bytes.put_le32(u32(edition.bank_size))
   bytes.put_le16(u16(bank_count))
   bytes.put_le16(u16(catalog.messages.size))
-  bytes.push(u8(catalog.languages.size))
+  bytes.push(u8(edition.languages.size))
   bytes
 }
 
 fn add_tags(edit bytes: List<u8>, languages: [Language]) {
-  proved require are_valid_languages(languages)
+  proved require every language in languages {
+    language.tag.size < 16 and not language.tag.bytes.has(0)
+  }
+
   spec start = (old bytes).size
   claim bytes.starts_with(old bytes) and bytes.size == start + 16 * languages.size
   claim every at, language in languages { is_string_at(bytes, start + 16 * at, language.tag.bytes) }
@@ -143,24 +197,40 @@ fn add_banks(edit bytes: List<u8>, contents: [List<u8>], bank_size: BankSize) {
   }
 }
 
-pub fn write(catalog: Catalog) -> StringTable {
-  proved require is_valid(catalog)
+pub fn write(catalog: Catalog, edition: Edition) -> StringTable {
+  proved require is_valid(catalog) and is_edition_of(edition, catalog.languages)
 
   // Every entry leads to its own text, whole within one bank, and there are no other entries.
-  claim if succeeds { is_table_for(result.bytes, catalog) }
+  claim if succeeds { is_table_for(result.bytes, catalog, edition) }
+
+  // The table never outgrows its device.
+  claim if succeeds { header_of(result.bytes).banks <= edition.max_banks }
 
   // Messages that fitted with the old writer still fit, in no more banks than it used.
-  claim if old_bank_count(catalog) <= max_banks { succeeds }
-  claim if succeeds { header_of(result.bytes).banks <= old_bank_count(catalog) }
+  claim if old_bank_count(catalog, edition) <= edition.max_banks
+      and (edition.bank_size >= catalog.bank_size or all_fit(catalog, edition)) {
+    succeeds
+  }
 
-  entries = list_entries(catalog)
-  layout = banks.pack(entries.texts, catalog.bank_size)
+  claim if succeeds {
+    header_of(result.bytes).banks <= old_bank_count(catalog, edition)
+  }
 
-  var bytes = header_bytes(catalog, layout.banks.size)
-  add_tags(edit bytes, catalog.languages)
+  check_text_sizes(catalog, edition)
+  entries = list_entries(catalog, edition)
+  layout = banks.pack(entries.texts, edition.bank_size, edition.max_banks) catch e {
+    fail TooManyBanks {
+      edition: edition.name,
+      needed_bytes: e.needed_bytes,
+      max_banks: edition.max_banks,
+    }
+  }
+
+  var bytes = header_bytes(catalog, edition, layout.banks.size)
+  add_tags(edit bytes, edition.languages)
   add_numbers(edit bytes, catalog.messages)
   add_places(edit bytes, entries.text_of_entry, layout.places)
-  add_banks(edit bytes, layout.banks, catalog.bank_size)
+  add_banks(edit bytes, layout.banks, edition.bank_size)
 
   StringTable {
     bytes,

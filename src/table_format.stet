@@ -2,8 +2,8 @@
 // legacy/strtab.h, and shares no code or constant with the writer, so that one slip can't change
 // both.
 
-import ./catalog { Catalog, Language }
-import ./fallback { text_for }
+import ./catalog { Catalog, Edition, Language }
+import ./fallback { shown_text }
 
 // This is 0 past the end, but `is_table` puts every section within the bytes.
 pub spec fn byte_at(bytes: [u8], at: Int) -> Int { Int(bytes.get(at) else 0) }
@@ -71,18 +71,18 @@ pub spec fn leads_to(bytes: [u8], message: Int, language: Int, text: [u8]) -> Bo
     and is_string_at(bytes, banks_at(header) + bank * header.bank_size + offset, text)
 }
 
-// Whether these bytes are a table with just this catalog's languages and numbers, in which every
-// entry leads to its own text.
-pub spec fn is_table_for(bytes: [u8], catalog: Catalog) -> Bool {
+// Whether these bytes are a table with just the catalog's numbers and the edition's languages, in
+// which every entry leads to its own text.
+pub spec fn is_table_for(bytes: [u8], catalog: Catalog, edition: Edition) -> Bool {
   header = header_of(bytes)
   is_table(bytes)
-    and header.bank_size == catalog.bank_size
+    and header.bank_size == edition.bank_size
     and header.messages == catalog.messages.size
-    and has_languages(bytes, catalog.languages)
+    and has_languages(bytes, edition.languages)
     and (every at, message in catalog.messages { number_at(bytes, at) == message.number })
     and every at, message in catalog.messages {
-      every language in 0..catalog.languages.size {
-        leads_to(bytes, at, language, text_for(catalog.languages, message.translations, language))
+      every column, language in edition.languages {
+        leads_to(bytes, at, column, shown_text(catalog, message, language))
       }
     }
 }

@@ -1,14 +1,21 @@
 // The proofs are only as good as this description of the format, so these tests hold it against
 // the old C code.
 
+import ./legacy { Legacy }
 import ./samples {
-  Rows, SmallBank, catalog_of, english, english_and_german, message, numbered, shown, write_old,
+  Choice, Rows, SmallBank, catalog_of, edition_of, english, english_and_german, message, numbered,
+  positions_in, shown, whole_edition, write_old,
 }
 
-test "the old writer's tables fit the description" (rows: Rows, bank_size: SmallBank) {
+test "the old writer's tables fit the description" (
+  rows: Rows,
+  bank_size: SmallBank,
+  choice: Choice,
+) {
   catalog = catalog_of(rows, bank_size)
-  old_table = write_old(bank_size, catalog.languages, catalog.messages)
-  claim is_table_for(old_table.bytes, catalog)
+  edition = each(whole_edition(catalog), edition_of(positions_in(choice), bank_size))
+  old_table = Legacy.write(bank_size, edition.languages, catalog.languages, catalog.messages)
+  claim is_table_for(old_table.bytes, catalog, edition)
 }
 
 test "a damaged table fits the description just when the old lookup still finds every text" {
@@ -21,7 +28,7 @@ test "a damaged table fits the description just when the old lookup still finds 
       bytes[at] = byte
       is_right = shown(bytes, catalog.languages, 2) == ["Off", "Aus"]
         and shown(bytes, catalog.languages, 300) == ["", ""]
-      claim is_table_for(bytes, catalog) == is_right
+      claim is_table_for(bytes, catalog, whole_edition(catalog)) == is_right
     }
   }
 }
@@ -36,5 +43,5 @@ test "a string whose letters or zero byte run into the next bank doesn't fit the
   bytes.extend([0, u8(offset), 0, 0, u8(offset), 0])
   bytes.extend(("-".repeat(offset) + "abc\0").pad_end(8, '-'))
   expect shown(bytes, english(), 1) == [if offset == 0 { "abc" } else { "(nothing)" }]
-  claim is_table_for(bytes, catalog) == (offset == 0)
+  claim is_table_for(bytes, catalog, whole_edition(catalog)) == (offset == 0)
 }

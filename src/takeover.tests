@@ -1,6 +1,7 @@
 import ./catalog { Catalog }
 import ./samples {
-  Rows, SmallBank, catalog_of, english, four_languages, message, numbered, shown, write_old,
+  Rows, SmallBank, catalog_of, english, four_languages, message, numbered, shown, write_new,
+  write_old,
 }
 
 fn old_table_for(catalog: Catalog) -> List<u8> {
@@ -8,7 +9,7 @@ fn old_table_for(catalog: Catalog) -> List<u8> {
 }
 
 fn take_over(last_table: [u8], catalog: Catalog) {
-  check_texts(last_table, string_table.write(catalog).bytes, catalog.languages)
+  check_texts(last_table, write_new(catalog).bytes, catalog.languages)
 }
 
 test "the same messages pass, wherever their strings are" (rows: Rows, bank_size: SmallBank) {
