@@ -139,8 +139,8 @@ fn save_unchecked(folder: Path, bytes: [u8]) {
   io.save(unchecked_file(folder), bytes)
 }
 
-fn check_saved_table(folder: Path, catalog: Catalog) -> OldSize {
-  comparison.compare(catalog, io.read(unchecked_file(folder)))
+fn check_saved_table(folder: Path, catalog: Catalog, edition: Edition) -> OldSize {
+  comparison.compare(catalog, edition, io.read(unchecked_file(folder)))
 }
 
 fn publish(folder: Path) {
@@ -200,7 +200,7 @@ pub fn run(folder: Path, is_takeover: Bool) {
   }
 
   // The comparison is given what was read, and the table that was saved, as it's read back.
-  claim before comparison.compare(compared, bytes) {
+  claim before comparison.compare(compared, _, bytes) {
     last sources.read_catalog returned catalog
       and compared == catalog
       and was_just_read(unchecked_file(folder), bytes)
@@ -255,7 +255,8 @@ pub fn run(folder: Path, is_takeover: Bool) {
 
   var ledger = copy last_ledger
   catalog = sources.read_catalog(settings, edit ledger, tag => io.read(language_file(folder, tag)))
-  written = string_table.write(catalog, Edition.whole(catalog.bank_size, catalog.languages))
+  edition = Edition.whole(catalog.bank_size, catalog.languages)
+  written = string_table.write(catalog, edition)
 
   // A takeover has to name its first difference, so it only looks for a missing line after that.
   if taken_over is some(last_table) {
@@ -265,7 +266,7 @@ pub fn run(folder: Path, is_takeover: Bool) {
 
   save_ledger(folder, ledger)
   save_unchecked(folder, written.bytes)
-  io.write_stdout(report.space(catalog, written))
-  io.write_stdout(report.agreement(catalog, check_saved_table(folder, catalog)))
+  io.write_stdout(report.space(catalog, edition, written))
+  io.write_stdout(report.agreement(catalog, edition, check_saved_table(folder, catalog, edition)))
   publish(folder)
 }

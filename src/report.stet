@@ -1,16 +1,21 @@
 // What the command prints about a table.
 
 import unicode
-import ./catalog { Catalog }
+import ./catalog { Catalog, Edition }
 import ./comparison { OldSize }
 import ./string_table { StringTable }
 
 fn columns(rows: [List<Text>]) -> Text { unicode.format_table(rows, [:left, :right, :right]) }
 
-fn by_language(catalog: Catalog) -> Text {
+fn heading(edition: Edition, written: StringTable) -> Text {
+  name = edition.name else return ""
+  "Edition {name} (banks: {written.used_by_bank.size} of {edition.max_banks})\n\n"
+}
+
+fn by_language(catalog: Catalog, edition: Edition) -> Text {
   var rows: List<List<Text>> = [["Language", "Translated", "From fallback"]]
-  for at, language in catalog.languages {
-    missing = catalog.messages.count(message => message.translations[at] is none)
+  for language in edition.languages {
+    missing = catalog.messages.count(message => message.translations[language.position] is none)
     rows.push([language.tag, "{catalog.messages.size - missing}", "{missing}"])
   }
 
@@ -37,17 +42,18 @@ fn totals(bank_size: Int, written: StringTable) -> Text {
   ])
 }
 
-pub fn space(catalog: Catalog, written: StringTable) -> Text {
-  [
-    by_language(catalog),
-    by_bank(catalog.bank_size, written),
-    totals(catalog.bank_size, written),
-  ].join("\n")
+pub fn space(catalog: Catalog, edition: Edition, written: StringTable) -> Text {
+  heading(edition, written)
+    + [
+      by_language(catalog, edition),
+      by_bank(edition.bank_size, written),
+      totals(edition.bank_size, written),
+    ].join("\n")
 }
 
-pub fn agreement(catalog: Catalog, old_size: OldSize) -> Text {
+pub fn agreement(catalog: Catalog, edition: Edition, old_size: OldSize) -> Text {
   messages = catalog.messages.size.with_noun("message", "messages")
-  languages = catalog.languages.size.with_noun("language", "languages")
+  languages = edition.languages.size.with_noun("language", "languages")
   old_writer = match old_size {
     :one_table(bytes, banks) => "table takes {bytes} bytes, with {banks.with_noun("bank", "banks")}"
     :several_tables(parts) => "table would have too many banks, so it was written in {parts} parts"

@@ -1,12 +1,14 @@
-import ./samples { english_and_german, message, write_new }
+import ./samples { edition_of, english_and_german, message, whole_edition, write_new }
 
 fn lid_catalog() -> Catalog {
   messages = [message(1, ["Lid open", none]), message(2, ["open", "offen"])]
   Catalog { bank_size: 10, languages: english_and_german(), messages }
 }
 
+fn lid_edition() -> Edition { whole_edition(lid_catalog()) }
+
 test "the report accounts for every byte" {
-  expect space(lid_catalog(), write_new(lid_catalog())) == """
+  expect space(lid_catalog(), lid_edition(), write_new(lid_catalog())) == """
     Language  Translated  From fallback
     en                 2              0
     de                 1              1
@@ -27,11 +29,27 @@ test "the report accounts for every byte" {
 }
 
 test "the comparison says what the old writer needed" {
-  expect agreement(lid_catalog(), :one_table(bytes: 101, banks: 4)) == """
+  expect agreement(lid_catalog(), lid_edition(), :one_table(bytes: 101, banks: 4)) == """
 
     Checked 2 messages in 2 languages: both writers' tables return the same bytes.
     The old writer's table takes 101 bytes, with 4 banks.
 
     """
-  expect agreement(lid_catalog(), :several_tables(3)).ends_with("written in 3 parts.\n")
+  expect agreement(lid_catalog(), lid_edition(), :several_tables(3))
+    .ends_with("written in 3 parts.\n")
+}
+
+test "an edition's report has a heading, and counts only its languages' own texts" {
+  alps = edition_of([1], 9, max_banks: 8)
+  expect space(lid_catalog(), alps, string_table.write(lid_catalog(), alps)).starts_with("""
+    Edition alps (banks: 2 of 8)
+
+    Language  Translated  From fallback
+    de                 1              1
+
+    Bank  Used  Free
+    0        9     0
+    1        6     3
+
+    """)
 }
