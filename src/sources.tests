@@ -1,4 +1,5 @@
-import ./samples { four_languages }
+import ./history { product_settings }
+import ./samples { edition_of, four_languages, with_editions }
 
 fn with_languages(languages: Str) -> Settings {
   parse_settings(`{"bank_size": 8, "languages": [` + languages + `]}`)
@@ -46,6 +47,62 @@ test "a bank has 1 to 65,536 bytes, and there are up to 255 languages" {
   template = `{"bank_size": SIZE, "languages": [{"tag": "en"}]}`
   expect parse_settings(template.replace("SIZE", "65536")).bank_size == 65_536
   expect parse_settings(template.replace("SIZE", each("0", "65537"))) fails BadSettings { .. }
+}
+
+fn editions_in(listed: Str) -> List<Edition> {
+  parse_settings(with_editions(product_settings, listed)).editions
+}
+
+test "an edition has its own order and limits, or else the product's bank size and 256 banks" {
+  expect editions_in(`[{"name": "alps", "languages": ["de-AT", "en"]}]`)
+    == [edition_of([3, 0], 16, max_banks: 256)]
+  expect editions_in(`[{"name": "alps", "languages": ["fr"], "bank_size": 65536, "max_banks": 1}]`)
+    == [edition_of([2], 65_536, max_banks: 1)]
+  expect parse_settings(product_settings).editions
+    == [Edition { name: none, languages: four_languages(), bank_size: 16, max_banks: 256 }]
+}
+
+test "there are 1 to 16 editions" {
+  listed = List.filled_by(17, at => `{"name": "e` + "{at}" + `", "languages": ["en"]}`)
+  expect editions_in("[{listed[..16].join(",")}]").size == 16
+  expect editions_in("[{listed.join(",")}]") fails BadSettings { .. }
+  expect editions_in(each("[]", "null", "[null]", `{}`)) fails BadSettings { .. }
+}
+
+test "an edition's name and languages can't be repeated, and its languages are the product's" {
+  expect editions_in(
+    `[{"name": "mini", "languages": ["de"]}, {"name": "MINI", "languages": ["en"]}]`
+  ) fails BadSettings { reason: "edition MINI is listed twice, ignoring case" }
+  expect editions_in(`[{"name": "a", "languages": ["de", "en", "de"]}]`) fails BadSettings {
+    reason: "edition a has de twice",
+  }
+
+  expect editions_in(`[{"name": "a", "languages": ["DE"]}]`) fails BadSettings {
+    reason: "edition a has DE, which isn't one of the languages",
+  }
+}
+
+test "any other edition is refused" {
+  fields = each(
+    `"name": "a"`,
+    `"languages": ["en"]`,
+    `"name": "", "languages": ["en"]`,
+    `"name": "../a", "languages": ["en"]`,
+    `"name": "sixteen-letters-", "languages": ["en"]`,
+    `"name": "a", "languages": []`,
+    `"name": "a", "languages": ["en"], "bank_size": 0`,
+    `"name": "a", "languages": ["en"], "bank_size": 65537`,
+    `"name": "a", "languages": ["en"], "bank_size": null`,
+    `"name": "a", "languages": ["en"], "max_banks": 0`,
+    `"name": "a", "languages": ["en"], "max_banks": 257`,
+    `"name": "a", "languages": ["en"], "max_banks": null`,
+    `"name": "a", "languages": ["en"], "max_bank": 8`,
+  )
+  expect editions_in(`[{` + fields + `}]`) fails BadSettings { .. }
+}
+
+test "a fallback of null is the same as none" {
+  expect with_languages(`{"tag": "en"}, {"tag": "de", "fallback": null}`).languages[1].fallback == 0
 }
 
 test "messages get the ledger's numbers, and their gaps are kept" {
