@@ -5,7 +5,7 @@ import ./catalog { Catalog, Edition }
 import ./comparison { OldSize }
 import ./ledger { Ledger, SharedNumber, Unreadable, keeps_numbers }
 import ./report
-import ./sources { Settings, are_recorded }
+import ./sources { are_recorded }
 import ./string_table
 import ./table_format { header_of, is_table, is_table_for, number_at }
 import ./takeover { were_found_alike }
@@ -13,22 +13,27 @@ import ./takeover { were_found_alike }
 pub const settings_name = "strtab.json"
 pub const ledger_name = "numbers.json"
 pub const shipped_name = "shipped.json"
-pub const table_name = "strings.bin"
-pub const unchecked_name = "strings.bin.unchecked"
+
+pub fn table_name(edition: Text?) -> Text {
+  if edition is some(name) { "strings-{name}.bin" } else { "strings.bin" }
+}
+
+pub fn unchecked_name(edition: Text?) -> Text { "{table_name(edition)}.unchecked" }
 
 pub data NoLedger {}
 pub data BadShippedFile { reason: Text }
-pub data NothingToTakeOver {}
-pub data NotATable {}
-pub data LinkedTable {}
-pub data UnrecordedNumber { number: Int }
+pub data NothingToTakeOver { edition: Text? }
+pub data NotATable { edition: Text? }
+pub data LinkedTable { edition: Text? }
+pub data UnrecordedNumber { edition: Text?, number: Int }
 
 fn settings_file(folder: Path) -> Path { "{folder}/{settings_name}" }
 fn ledger_file(folder: Path) -> Path { "{folder}/{ledger_name}" }
 fn shipped_file(folder: Path) -> Path { "{folder}/{shipped_name}" }
-fn table_file(folder: Path) -> Path { "{folder}/{table_name}" }
-fn unchecked_file(folder: Path) -> Path { "{folder}/{unchecked_name}" }
+fn table_file(folder: Path, edition: Text?) -> Path { "{folder}/{table_name(edition)}" }
 fn language_file(folder: Path, tag: Str) -> Path { "{folder}/languages/{tag}.json" }
+
+fn unchecked_file(folder: Path, edition: Text?) -> Path { "{folder}/{unchecked_name(edition)}" }
 
 // Whether the latest read was of this file, and gave these bytes.
 spec fn was_just_read(file: Path, contents: [u8]) -> Bool {
@@ -78,9 +83,17 @@ fn check_against_shipped(folder: Path, ledger: Ledger) {
   if ledger.lowest_lost_line(shipped) is some(lost) { fail lost }
 }
 
+// The editions whose last tables are checked. A strings.bin from before there were any has shipped
+// too.
+fn names_to_check(editions: [Edition]) -> List<Text?> {
+  var names = editions.map(edition => copy edition.name)
+  names.push_unique(none)
+  names
+}
+
 // Saving refuses a link, but renaming would replace it, and leave its target with the old texts.
-fn refuse_linked_table(folder: Path) {
-  if io.stat_no_follow(table_file(folder))?.kind == :link { fail LinkedTable {} }
+fn refuse_linked_table(folder: Path, edition: Text?) {
+  if io.stat_no_follow(table_file(folder, edition))?.kind == :link { fail LinkedTable { edition } }
 }
 
 // Whether every number in a table belongs to some key in the ledger.
@@ -92,33 +105,50 @@ spec fn has_numbers_of(ledger: Ledger, bytes: [u8]) -> Bool {
 
 // The table that's about to be replaced shows which numbers are in use. If the ledger lacks one,
 // as after a bad merge or a takeover from the old writer, a new message might be given it.
-fn check_against_last_table(folder: Path, ledger: Ledger) {
+fn check_against_last_table(folder: Path, edition: Text?, ledger: Ledger) {
   claim if succeeds {
     (last io.read(path, _) returned bytes
-        and path == table_file(folder)
+        and path == table_file(folder, edition)
         and is_table(bytes)
         and has_numbers_of(ledger, bytes))
       or any io.read(path, _) failed problem {
-        path == table_file(folder) and problem.reason is :missing
+        path == table_file(folder, edition) and problem.reason is :missing
       }
   }
 
-  bytes = io.read(table_file(folder)) catch io.Error { reason: :missing, .. } { return }
-  outline = string_table.outline_of(bytes) else fail NotATable {}
+  bytes = io.read(table_file(folder, edition)) catch io.Error { reason: :missing, .. } { return }
+  outline = string_table.outline_of(bytes) else fail NotATable { edition }
   recorded = Set.of(ledger.numbers.values().map(number => Int(number)))
   for number in outline.numbers {
-    if not recorded.has(number) { fail UnrecordedNumber { number } }
+    if not recorded.has(number) { fail UnrecordedNumber { edition, number } }
   }
+}
+
+// Whether this ledger has passed the check against an edition's last table.
+spec fn was_checked(folder: Path, edition: Text?, ledger: Ledger) -> Bool {
+  any check_against_last_table(within, name, checked) returned _ {
+    within == folder and name == edition and identical(checked, ledger)
+  }
+}
+
+fn check_against_last_tables(folder: Path, editions: [Edition], ledger: Ledger) {
+  claim if succeeds {
+    was_checked(folder, none, ledger)
+      and every edition in editions { was_checked(folder, edition.name, ledger) }
+  }
+
+  for name in names_to_check(editions) { check_against_last_table(folder, name, ledger) }
 }
 
 // The settings are checked before any text is read, or a bank size that's too small would be
 // reported as a text that's too long.
-fn load_table_to_take_over(folder: Path, settings: Settings) -> List<u8> {
-  bytes = io.read(table_file(folder)) catch io.Error { reason: :missing, .. } {
-    fail NothingToTakeOver {}
+fn load_table_to_take_over(folder: Path, edition: Edition) -> List<u8> {
+  bytes = io.read(table_file(folder, edition.name)) catch io.Error { reason: :missing, .. } {
+    fail NothingToTakeOver { edition: edition.name }
   }
 
-  takeover.check_settings(string_table.outline_of(bytes) else fail NotATable {}, settings)
+  outline = string_table.outline_of(bytes) else fail NotATable { edition: edition.name }
+  takeover.check_settings(outline, edition)
   bytes
 }
 
@@ -132,25 +162,34 @@ fn save_ledger(folder: Path, ledger: Ledger) {
   io.save(ledger_file(folder), ledger.file_contents())
 }
 
-fn save_unchecked(folder: Path, bytes: [u8]) {
-  claim before io.save(path, contents, _) { path == unchecked_file(folder) and contents == bytes }
+fn save_unchecked(folder: Path, edition: Edition, bytes: [u8]) {
+  claim before io.save(path, contents, _) {
+    path == unchecked_file(folder, edition.name) and contents == bytes
+  }
+
   claim succeeds == (io.save returned _)
 
-  io.save(unchecked_file(folder), bytes)
+  io.save(unchecked_file(folder, edition.name), bytes)
 }
 
 fn check_saved_table(folder: Path, catalog: Catalog, edition: Edition) -> OldSize {
-  comparison.compare(catalog, edition, io.read(unchecked_file(folder)))
+  comparison.compare(catalog, edition, io.read(unchecked_file(folder, edition.name)))
 }
 
-fn publish(folder: Path) {
+fn publish(folder: Path, edition: Edition) {
   claim before io.rename(from, to, durable) {
-    from == unchecked_file(folder) and to == table_file(folder) and durable
+    from == unchecked_file(folder, edition.name)
+      and to == table_file(folder, edition.name)
+      and durable
   }
 
   claim succeeds == (io.rename returned _)
 
-  io.rename(unchecked_file(folder), table_file(folder))
+  io.rename(unchecked_file(folder, edition.name), table_file(folder, edition.name))
+}
+
+spec fn is_listed(edition: Edition) -> Bool {
+  last sources.parse_settings returned settings and settings.editions.has(edition)
 }
 
 pub fn run(folder: Path, is_takeover: Bool) {
@@ -166,9 +205,11 @@ pub fn run(folder: Path, is_takeover: Bool) {
   }
 
   // No number is recorded until the ledger that was read has been found to have all of the last
-  // table's.
+  // tables'.
   claim before save_ledger(_, _) {
-    last check_against_last_table(folder, checked) returned _
+    last sources.parse_settings returned settings
+      and last check_against_last_tables(folder, editions, checked) returned _
+      and editions == settings.editions
       and last load_ledger(folder) returned was
       and identical(checked, was)
   }
@@ -181,41 +222,57 @@ pub fn run(folder: Path, is_takeover: Bool) {
   // No build goes on to save anything unless every shipped number still belongs to the same key.
   claim before save_ledger(_, now) { has_shipped_numbers(folder, now) }
 
-  // No table is written until its numbers are safely recorded. It's the table for what was read.
-  claim before save_unchecked(into, bytes) {
+  // No table is written until its numbers are safely recorded. It's the table for what was read,
+  // and is within its edition's limit.
+  claim before save_unchecked(into, edition, bytes) {
     into == folder
+      and is_listed(edition)
       and last sources.read_catalog returned catalog
-      and is_table_for(bytes, catalog, Edition.whole(catalog.bank_size, catalog.languages))
+      and is_table_for(bytes, catalog, edition)
+      and header_of(bytes).banks <= edition.max_banks
       and last save_ledger(_, saved) returned _
       and are_recorded(catalog.messages, saved)
   }
 
-  // A takeover only writes a table that the device can't tell from the one at strings.bin.
-  claim before save_unchecked(_, bytes) {
+  // A takeover only writes a table that the device can't tell from its edition's last one.
+  claim before save_unchecked(_, edition, bytes) {
     if is_takeover {
-      last sources.read_catalog returned catalog and any io.read(path, _) returned last_table {
-        path == table_file(folder) and were_found_alike(last_table, bytes, catalog.languages)
+      any io.read(path, _) returned last_table {
+        path == table_file(folder, edition.name)
+          and were_found_alike(last_table, bytes, edition.languages)
       }
     }
   }
 
   // The comparison is given what was read, and the table that was saved, as it's read back.
-  claim before comparison.compare(compared, _, bytes) {
+  claim before comparison.compare(compared, edition, bytes) {
     last sources.read_catalog returned catalog
       and compared == catalog
-      and was_just_read(unchecked_file(folder), bytes)
-      and save_unchecked returned _
-      and after save_unchecked(_, _) returned _ { io.read returned _ }
+      and was_just_read(unchecked_file(folder, edition.name), bytes)
+      and save_unchecked(_, edition, _) returned _
+      and after save_unchecked(_, _, _) returned _ { io.read returned _ }
   }
 
-  // The last good table is only replaced by one that has passed the comparison.
-  claim before publish(into) { into == folder and last comparison.compare returned _ }
+  // No edition's last good table is replaced until every edition has passed the comparison.
+  claim before publish(into, edition) {
+    into == folder
+      and is_listed(edition)
+      and last sources.parse_settings returned settings
+      and every listed in settings.editions { comparison.compare(_, listed, _) returned _ }
+  }
 
-  // Nothing is saved twice, so neither file changes after the steps above.
-  claim save_ledger.calls.size <= 1 and save_unchecked.calls.size <= 1
+  // Nothing is saved twice, so no file changes after the steps above.
+  claim save_ledger.calls.size <= 1
+  claim before save_unchecked(_, edition, _) {
+    comparison.compare never called
+      and save_unchecked never failed
+      and every save_unchecked(_, earlier, _) returned _ { earlier.name != edition.name }
+  }
 
-  // A build that succeeds has published its table, and one that fails hasn't finished doing so.
-  claim succeeds == (publish returned _)
+  // A build that succeeds has published every table, and one that fails hasn't finished doing so.
+  claim succeeds
+    == (last sources.parse_settings returned settings
+      and every edition in settings.editions { publish(_, edition) returned _ })
 
   // A refused build changes no file. Once anything has been saved, a build can only fail for a file
   // that can't be read or written, or because the two writers' tables differ.
@@ -247,26 +304,38 @@ pub fn run(folder: Path, is_takeover: Bool) {
   // Two builds at once could each give the next number to a different message.
   _lock = io.Folder.open_to_edit(folder).lock()
   settings = sources.parse_settings(io.read(settings_file(folder)))
+  editions = settings.editions
   last_ledger = load_ledger(folder)
   check_against_shipped(folder, last_ledger)
-  refuse_linked_table(folder)
-  taken_over = if is_takeover { load_table_to_take_over(folder, settings) } else { none }
-  if not is_takeover { check_against_last_table(folder, last_ledger) }
+  for name in names_to_check(editions) { refuse_linked_table(folder, name) }
+  taken_over = if is_takeover {
+    editions.map(edition => load_table_to_take_over(folder, edition))
+  } else {
+    none
+  }
+
+  if not is_takeover { check_against_last_tables(folder, editions, last_ledger) }
 
   var ledger = copy last_ledger
   catalog = sources.read_catalog(settings, edit ledger, tag => io.read(language_file(folder, tag)))
-  edition = Edition.whole(catalog.bank_size, catalog.languages)
-  written = string_table.write(catalog, edition)
+  written = editions.map(edition => string_table.write(catalog, edition))
 
   // A takeover has to name its first difference, so it only looks for a missing line after that.
-  if taken_over is some(last_table) {
-    takeover.check_texts(last_table, written.bytes, catalog.languages)
-    check_against_last_table(folder, last_ledger)
+  if taken_over is some(last_tables) {
+    for at, edition in editions {
+      takeover.check_texts(last_tables[at], written[at].bytes, edition)
+    }
+
+    check_against_last_tables(folder, editions, last_ledger)
   }
 
   save_ledger(folder, ledger)
-  save_unchecked(folder, written.bytes)
-  io.write_stdout(report.space(catalog, edition, written))
-  io.write_stdout(report.agreement(catalog, edition, check_saved_table(folder, catalog, edition)))
-  publish(folder)
+  for at, edition in editions { save_unchecked(folder, edition, written[at].bytes) }
+  for at, edition in editions {
+    if at > 0 { io.write_stdout("\n") }
+    io.write_stdout(report.space(catalog, edition, written[at]))
+    io.write_stdout(report.agreement(catalog, edition, check_saved_table(folder, catalog, edition)))
+  }
+
+  for edition in editions { publish(folder, edition) }
 }

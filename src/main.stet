@@ -16,10 +16,11 @@ import ./takeover
 // With this, the claims on `build.run` cover every file that's changed.
 claim never uses files except [build.run]
 
-// Writes FOLDER/strings.bin, prints a space report, and checks the table with the old C code.
+// Writes FOLDER/strings.bin, or strings-NAME.bin for each edition, prints a space report, and
+// checks each table with the old C code.
 data Options {
   folder: cli.File,  // has strtab.json, numbers.json and languages/
-  takeover: Bool,    // refuse unless the new table shows just what strings.bin does
+  takeover: Bool,    // refuse unless each new table shows just what its last one does
 }
 
 Options is cli.Cli { folder as "FOLDER" }
@@ -41,11 +42,12 @@ fn describe(found: List<u8>?) -> Text {
 fn describe_mismatch(mismatch: comparison.Mismatch) -> Text {
   "message {mismatch.number} ({quote(mismatch.key)}) in {mismatch.tag} "
     + "is {describe(mismatch.expected)} in the old writer's table, "
-    + "but {describe(mismatch.found)} in {unchecked_name}"
+    + "but {describe(mismatch.found)} in {unchecked_name(mismatch.edition)}"
 }
 
 fn describe_stray(stray: comparison.StrayNumber) -> Text {
-  "{unchecked_name} has a message {stray.number}, but the old writer's table doesn't"
+  "{unchecked_name(stray.edition)} has a message {stray.number}, "
+    + "but the old writer's table doesn't"
 }
 
 fn describe_tags(tags: [List<u8>]) -> Text {
@@ -69,11 +71,12 @@ fn main() -> u8 {
       sources.BadTranslations(e) => "languages/{e.tag}.json: {e.reason}"
       build.NoLedger(_) => "{ledger_name} is missing. {no_ledger_advice}"
       build.BadShippedFile(e) => "{shipped_name}: {e.reason}"
-      build.NothingToTakeOver(_) => "{table_name} is missing, so there's nothing to take over"
-      build.NotATable(_) => "{table_name} isn't a string table, so it wasn't replaced"
-      build.LinkedTable(_) => "{table_name} is a link, so it wasn't replaced"
+      build.NothingToTakeOver(e) =>
+        "{table_name(e.edition)} is missing, so there's nothing to take over"
+      build.NotATable(e) => "{table_name(e.edition)} isn't a string table, so it wasn't replaced"
+      build.LinkedTable(e) => "{table_name(e.edition)} is a link, so it wasn't replaced"
       build.UnrecordedNumber(e) =>
-        "{table_name} has message {e.number}, which has to be added to {ledger_name}"
+        "{table_name(e.edition)} has message {e.number}, which has to be added to {ledger_name}"
       ledger.Unreadable(e) => "{ledger_name}: {e.reason}"
       ledger.SharedNumber(e) => "{ledger_name}: {e.reason()}"
       ledger.LostLine(e) =>
@@ -81,11 +84,12 @@ fn main() -> u8 {
       ledger.OutOfNumbers(e) =>
         "{quote(e.key)} can't have a number, since {max_number} has been given out"
       takeover.OtherBankSize(e) =>
-        "the bank size is {e.was} in {table_name}, but {e.now} in {settings_name}"
-      takeover.OtherLanguages(e) => "the languages are {describe_tags(e.was)} in {table_name}, "
-        + "but {describe_tags(e.now)} in {settings_name}"
+        "the bank size is {e.was} in {table_name(e.edition)}, but {e.now} in {settings_name}"
+      takeover.OtherLanguages(e) =>
+        "the languages are {describe_tags(e.was)} in {table_name(e.edition)}, "
+          + "but {describe_tags(e.now)} in {settings_name}"
       takeover.OtherText(e) =>
-        "message {e.number} in {e.tag} is {describe(e.was)} in {table_name}, "
+        "message {e.number} in {e.tag} is {describe(e.was)} in {table_name(e.edition)}, "
           + "but would be {describe(e.now)}"
       string_table.TextTooLong(e) => in_edition(
         e.edition,

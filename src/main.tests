@@ -7,7 +7,7 @@ import server/scenarios {
 import ./catalog { Wording }
 import ./history { Edit, Key, Product, product_settings }
 import ./legacy { Device, Legacy }
-import ./samples { english_and_german, four_languages, shown, write_old }
+import ./samples { english_and_german, four_languages, shown, with_editions, write_old }
 
 const settings = `{"bank_size": 16, "languages": [{"tag": "en"}, {"tag": "de"}]}`
 
@@ -245,12 +245,12 @@ test "a strings.bin that's a link is refused, so its target can't go stale" with
 }
 
 test "whichever file is a link, it stays one, and its target isn't written over" with scenarios {
-  name = each(settings_name, ledger_name, table_name, unchecked_name)
+  name = each(settings_name, ledger_name, "strings.bin", "strings.bin.unchecked")
   has_target = each(true, false)
   with_tool(() => {
     build_and_add_a_message()
     link: Path = "ui/{name}"
-    if name == unchecked_name { write_file("ui/{name}", "another file") }
+    if name == "strings.bin.unchecked" { write_file("ui/{name}", "another file") }
     if has_target { io.rename(link, "ui/target") } else { io.remove(link) }
     file_details.make_symlink("target", link)
     before = read_file_bytes("ui/target")
@@ -588,4 +588,164 @@ test "a message can be removed, replaced, brought back and moved, however the bu
     ([:remove(:stop), :write(:wait, [:a]), :move_to_top(:wait)], :built),
     ([:write(:stop, [:b]), :write(:door, [:a]), :write(:lid, [:b]), :move_to_top(:door)], :built),
   ])
+}
+
+const alps = `{"name": "alps", "languages": ["de-AT"], "bank_size": 20, "max_banks": 1}`
+const west = `{"name": "west", "languages": ["fr", "en"]}`
+
+fn list_editions(editions: Str) {
+  write_file("ui/strtab.json", with_editions(product_settings.replace("16", "48"), "[{editions}]"))
+}
+
+fn prepare_editions() {
+  list_editions("{alps}, {west}")
+  write_file(
+    "ui/languages/en.json",
+    `{"jan": "January", "start": "start", "restart": "Restart", "ok": "OK"}`,
+  )
+  write_file("ui/languages/de.json", `{"jan": "Januar", "start": "start", "restart": "Neustart"}`)
+  write_file("ui/languages/de-AT.json", `{"jan": "Jaenner"}`)
+  write_file("ui/languages/fr.json", `{"jan": "Janvier", "start": "marche"}`)
+}
+
+// What an edition's device shows in each of `four_languages`.
+fn on_edition(name: Str, number: Int) -> List<Text> {
+  shown(
+    read_file_bytes("ui/strings-{name}.bin") else panic("there's no table"),
+    four_languages(),
+    number,
+  )
+}
+
+test "each edition gets its own table and report, in a build or a takeover" with scenarios {
+  with_tool(() => {
+    prepare_editions()
+    run = run_command("ui")
+    expect run == CommandResult {
+      exit_code: 0,
+      stdout: """
+        Edition alps (banks: 1 of 1)
+
+        Language  Translated  From fallback
+        de-AT              1              3
+
+        Bank  Used  Free
+        0       20     0
+
+        Space                     Bytes
+        Strings, without sharing     26
+        Shared as equal strings       0
+        Shared as endings            -6
+        Free in banks                 0
+        Header and index             49
+        Table                        69
+
+        Checked 4 messages in 1 language: both writers' tables return the same bytes.
+        The old writer's table takes 89 bytes, with 2 banks.
+
+        Edition west (banks: 1 of 256)
+
+        Language  Translated  From fallback
+        fr                 2              2
+        en                 4              0
+
+        Bank  Used  Free
+        0       34    14
+
+        Space                     Bytes
+        Strings, without sharing     51
+        Shared as equal strings     -11
+        Shared as endings            -6
+        Free in banks                14
+        Header and index             77
+        Table                       125
+
+        Checked 4 messages in 2 languages: both writers' tables return the same bytes.
+        The old writer's table takes 173 bytes, with 2 banks.
+
+        """,
+    }
+
+    expect [1, 3, 4].map(number => on_edition("alps", number)[3]) == ["Jaenner", "Neustart", "OK"]
+    expect on_edition("west", 1) == ["January", "(nothing)", "Janvier", "(nothing)"]
+    expect io.list_names("ui").filter(name => name.starts_with("strings"))
+      == ["strings-alps.bin", "strings-west.bin"]
+
+    first = saved_state()
+    expect run_command(takeover_command) == run and saved_state() == first
+    write_file("ui/languages/de.json", `{"jan": "Januar", "start": "start", "restart": "Restart"}`)
+    expect_refusal(
+      `message 3 in de-AT is "Neustart" in strings-alps.bin, but would be "Restart"`,
+      takeover_command,
+    )
+  })
+}
+
+const full = `{"name": "full", "languages": ["en", "de"]}`
+const mini = `{"name": "mini", "languages": ["de"], "bank_size": 6, "max_banks": 2}`
+
+fn prepare_pump(editions: Str) {
+  write_file("ui/strtab.json", with_editions(settings.replace("16", "32"), "[{editions}]"))
+  write_file("ui/languages/en.json", `{"go": "Start the pump", "stop": "Stop", "unit": "pieces"}`)
+  write_file("ui/languages/de.json", `{"go": "Lauf", "unit": ""}`)
+  write_file("ui/numbers.json", `{"go": 1, "gone": 2, "stop": 3}`)
+}
+
+test "an edition's banks may be too small for texts that it doesn't show" with scenarios {
+  with_tool(() => {
+    prepare_pump(mini)
+    expect run_command("ui") == CommandResult {
+      exit_code: 0,
+      stdout: """
+        Edition mini (banks: 2 of 2)
+
+        Language  Translated  From fallback
+        de                 2              1
+
+        Bank  Used  Free
+        0        5     1
+        1        5     1
+
+        Space                     Bytes
+        Strings, without sharing     11
+        Shared as equal strings       0
+        Shared as endings            -1
+        Free in banks                 2
+        Header and index             44
+        Table                        56
+
+        Checked 3 messages in 1 language: both writers' tables return the same bytes.
+        The old writer's table takes 56 bytes, with 2 banks.
+
+        """,
+    }
+  })
+}
+
+test "the first edition that doesn't fit its device is named" with scenarios {
+  twin = mini.replace("mini", "also")
+  with_tool(() => {
+    prepare_pump("{full}, {mini}, {twin}".replace("2}", "1}"))
+    expect_refusal("edition mini: the strings take 10 bytes, and couldn't be packed into 1 bank")
+    prepare_pump("{full}, {mini}, {twin}")
+    write_file("ui/languages/de.json", `{"go": "Lauf"}`)
+    expect_refusal(`edition mini: "unit" takes 7 bytes in de, and a bank holds 6`)
+  })
+}
+
+test "editions whose names differ only in case are refused" with scenarios {
+  with_tool(() => {
+    prepare_pump("{mini}, {full.replace("full", "MINI")}")
+    expect_refusal("strtab.json: edition MINI is listed twice, ignoring case")
+  })
+}
+
+test "the ledger needs every number in an edition's last table" with scenarios {
+  with_tool(() => {
+    prepare_pump("{full}, {mini}")
+    shipped = [samples.message(1, ["", "Lauf"]), samples.message(9, ["", "Halt"])]
+    languages = english_and_german()
+    write_file("ui/strings-mini.bin", Legacy.write(5, languages[1..], languages, shipped).bytes)
+    expect_refusal("strings-mini.bin has message 9, which has to be added to numbers.json")
+  })
 }

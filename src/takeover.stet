@@ -1,16 +1,15 @@
 // Checks that a new table shows just what the last one did. The comparison can't show that, since
 // the old writer makes its table from the same files, with any slip that's in them.
 
-import ./catalog { Language }
+import ./catalog { Edition, Language }
 import ./legacy { Device }
-import ./sources { Settings }
 import ./string_table { Outline }
 import ./table_format { has_languages, header_of }
 
 // In each of these, `was` is from the last table, and `now` is what would replace it.
-pub data OtherBankSize { was: Int, now: Int }
-pub data OtherLanguages { was: List<List<u8>>, now: List<List<u8>> }
-pub data OtherText { number: Int, tag: Text, was: List<u8>?, now: List<u8>? }
+pub data OtherBankSize { edition: Text?, was: Int, now: Int }
+pub data OtherLanguages { edition: Text?, was: List<List<u8>>, now: List<List<u8>> }
+pub data OtherText { edition: Text?, number: Int, tag: Text, was: List<u8>?, now: List<u8>? }
 
 // Whether both devices were asked for this number, and gave the same answer in every language.
 spec fn answered_alike(last_device: Device, new_device: Device, count: Int, number: Int) -> Bool {
@@ -58,35 +57,43 @@ pub spec fn were_found_alike(last_table: [u8], new_table: [u8], languages: [Lang
     and had_same_texts(last_table, new_table, languages)
 }
 
-pub fn check_settings(last_table: Outline, settings: Settings) {
-  if last_table.bank_size != settings.bank_size {
-    fail OtherBankSize { was: last_table.bank_size, now: settings.bank_size }
+pub fn check_settings(last_table: Outline, edition: Edition) {
+  if last_table.bank_size != edition.bank_size {
+    fail OtherBankSize { edition: edition.name, was: last_table.bank_size, now: edition.bank_size }
   }
 
-  tags = settings.languages.map(language => copy language.tag.bytes)
-  if last_table.tags != tags { fail OtherLanguages { was: last_table.tags, now: tags } }
+  tags = edition.languages.map(language => copy language.tag.bytes)
+  if last_table.tags != tags {
+    fail OtherLanguages { edition: edition.name, was: last_table.tags, now: tags }
+  }
 }
 
-fn check_number(last_device: Device, new_device: Device, languages: [Language], number: u16) {
+fn check_number(last_device: Device, new_device: Device, edition: Edition, number: u16) {
   claim if succeeds {
-    answered_alike(last_device, new_device, languages.size, number)
+    answered_alike(last_device, new_device, edition.languages.size, number)
   }
 
   was = last_device.look_up(number)
   now = new_device.look_up(number)
-  for at, language in languages {
+  for at, language in edition.languages {
     if was[at] != now[at] {
-      fail OtherText { number, tag: language.tag, was: was[at], now: now[at] }
+      fail OtherText {
+        edition: edition.name,
+        number,
+        tag: language.tag,
+        was: was[at],
+        now: now[at],
+      }
     }
   }
 }
 
 // Fails for the lowest number that differs, in the first language in which it does.
-pub fn check_texts(last_table: [u8], new_table: [u8], languages: [Language]) {
-  claim if succeeds { had_same_texts(last_table, new_table, languages) }
+pub fn check_texts(last_table: [u8], new_table: [u8], edition: Edition) {
+  claim if succeeds { had_same_texts(last_table, new_table, edition.languages) }
 
-  last_device = Device.load(last_table, languages)
-  new_device = Device.load(new_table, languages)
+  last_device = Device.load(last_table, edition.languages)
+  new_device = Device.load(new_table, edition.languages)
 
   // Any other number returns nothing from both.
   var numbers = last_device.numbers_in_use() + new_device.numbers_in_use()
@@ -94,9 +101,9 @@ pub fn check_texts(last_table: [u8], new_table: [u8], languages: [Language]) {
   numbers.dedup()
   for done, number in numbers {
     invariant every at in 0..done {
-      answered_alike(last_device, new_device, languages.size, numbers[at])
+      answered_alike(last_device, new_device, edition.languages.size, numbers[at])
     }
 
-    check_number(last_device, new_device, languages, number)
+    check_number(last_device, new_device, edition, number)
   }
 }

@@ -1,15 +1,16 @@
 import ./catalog { Catalog }
 import ./samples {
-  Rows, SmallBank, catalog_of, english, four_languages, message, numbered, shown, write_new,
-  write_old,
+  Rows, SmallBank, catalog_of, english, four_languages, message, numbered, shown, whole_edition,
+  write_new, write_old,
 }
+import ./sources { Settings }
 
 fn old_table_for(catalog: Catalog) -> List<u8> {
   write_old(catalog.bank_size, catalog.languages, catalog.messages).bytes
 }
 
 fn take_over(last_table: [u8], catalog: Catalog) {
-  check_texts(last_table, write_new(catalog).bytes, catalog.languages)
+  check_texts(last_table, write_new(catalog).bytes, whole_edition(catalog))
 }
 
 test "the same messages pass, wherever their strings are" (rows: Rows, bank_size: SmallBank) {
@@ -73,7 +74,7 @@ test "whatever the slips, just the first difference is found" (shipped: Product,
       now = plain_text(typed[at], position)
       if was == now { continue }
       expect take_over(last_table, catalog_for(typed)) fails OtherText(found)
-        and found == OtherText { number, tag: language.tag, was, now }
+        and found == OtherText { edition: none, number, tag: language.tag, was, now }
       return
     }
   }
@@ -105,7 +106,7 @@ test "with any byte of the last table damaged, a takeover passes just if the dev
 
 fn passes(last_table: [u8], settings: Settings, catalog: Catalog) -> Bool {
   outline = string_table.outline_of(last_table) else return false
-  check_settings(outline, settings) catch _ { return false }
+  check_settings(outline, settings.editions[0]) catch _ { return false }
   take_over(last_table, catalog) catch OtherText(_) { return false }
   true
 }
