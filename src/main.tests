@@ -7,7 +7,9 @@ import server/scenarios {
 import ./catalog { Wording }
 import ./history { Edit, Key, Product, product_settings }
 import ./legacy { Device, Legacy }
-import ./samples { english_and_german, four_languages, shown, with_editions, write_old }
+import ./samples {
+  Choice, english_and_german, four_languages, positions_in, shown, with_editions, write_old,
+}
 
 const settings = `{"bank_size": 16, "languages": [{"tag": "en"}, {"tag": "de"}]}`
 
@@ -747,5 +749,165 @@ test "the ledger needs every number in an edition's last table" with scenarios {
     languages = english_and_german()
     write_file("ui/strings-mini.bin", Legacy.write(5, languages[1..], languages, shipped).bytes)
     expect_refusal("strings-mini.bin has message 9, which has to be added to numbers.json")
+  })
+}
+
+// Builds both editions, and then changes a text in each.
+fn build_editions_and_reword() {
+  prepare_editions()
+  expect run_command("ui").exit_code == 0
+  write_file("ui/languages/de-AT.json", `{"jan": "Jan"}`)
+  write_file("ui/languages/fr.json", `{"jan": "Janv"}`)
+}
+
+fn edition_tables() -> List<List<u8>?> {
+  ["alps", "west"].map(name => read_file_bytes("ui/strings-{name}.bin"))
+}
+
+fn table_with(number: Int) -> List<u8> {
+  write_old(8, english_and_german(), [samples.message(number, ["Halt", none])]).bytes
+}
+
+test "any edition's last table is guarded, and so is a leftover strings.bin" with scenarios {
+  (name, command) = each(
+    ("strings-alps.bin", "ui"),
+    ("strings-west.bin", "ui"),
+    ("strings.bin", "ui"),
+    ("strings.bin", takeover_command),
+  )
+  with_tool(() => {
+    prepare_editions()
+    expect run_command("ui").exit_code == 0
+    write_file("ui/{name}", table_with(9))
+    expect_refusal("{name} has message 9, which has to be added to numbers.json", command)
+    write_file("ui/{name}", "some other firmware image")
+    expect_refusal("{name} isn't a string table, so it wasn't replaced", command)
+    io.rename("ui/{name}", "ui/firmware.bin")
+    file_details.make_symlink("firmware.bin", "ui/{name}")
+    expect_refusal("{name} is a link, so it wasn't replaced", command)
+  })
+}
+
+test "strings.bin is left as it is, and an unlisted edition's table is ignored" with scenarios {
+  with_tool(() => {
+    prepare_editions()
+    write_file("ui/strings.bin", table_with(1))
+    write_file("ui/strings-north.bin", table_with(9))
+    write_file("ui/numbers.json", `{"halt": 1}`)
+    expect run_command("ui").exit_code == 0 and run_command(takeover_command).exit_code == 0
+    expect read_file_bytes("ui/strings.bin") == table_with(1)
+    expect read_file_bytes("ui/strings-north.bin") == table_with(9)
+  })
+}
+
+test "a takeover needs every edition's table, with its own bank size and order" with scenarios {
+  with_tool(() => {
+    build_editions_and_reword()
+    list_editions("{west}, {alps}")
+    expect_refusal(
+      `message 1 in fr is "Janvier" in strings-west.bin, but would be "Janv"`,
+      takeover_command,
+    )
+    list_editions("{west}, {alps.replace("20", "48")}")
+    expect_refusal(
+      "the bank size is 20 in strings-alps.bin, but 48 in strtab.json",
+      takeover_command,
+    )
+    list_editions(alps + `, {"name": "west", "languages": ["en", "fr"]}`)
+    expect_refusal(
+      `the languages are ["fr", "en"] in strings-west.bin, but ["en", "fr"] in strtab.json`,
+      takeover_command,
+    )
+    remove_file("ui/strings-west.bin")
+    expect_refusal("strings-west.bin is missing, so there's nothing to take over", takeover_command)
+  })
+}
+
+test "a language that no edition shows is still checked, but needn't fit in a table"
+    with scenarios {
+  with_tool(() => {
+    prepare_pump(`{"name": "big", "languages": ["en"], "bank_size": 64, "max_banks": 1}`)
+    write_file("ui/languages/de.json", `{"go": "` + "a".repeat(32) + `"}`)
+    expect_refusal(`languages/de.json: "go" takes 33 bytes, and a bank holds 32`)
+
+    blanks = List.filled_by(257, at => ("m{at}", ""))
+    one_to_a_bank = List.filled_by(257, at => ("m{at}", at.zero_pad(31)))
+    write_file("ui/languages/en.json", json.encode(Map.of_pairs(blanks)))
+    write_file("ui/languages/de.json", json.encode(Map.of_pairs(one_to_a_bank)))
+    expect run_command("ui").exit_code == 0
+  })
+}
+
+test "if the last edition fails the comparison, no edition's table is replaced" with scenarios {
+  with_tool(() => {
+    build_editions_and_reword()
+    before = edition_tables()
+    Device.numbers_in_use.answer_next([1, 2, 3, 4])
+    Device.numbers_in_use.answer_next([1, 2, 3, 4, 9])
+    run = run_command("ui")
+    expect run.exit_code == 3
+    expect run.stderr
+      == "strtab: strings-west.bin.unchecked has a message 9, but the old writer's table doesn't\n"
+    expect edition_tables() == before
+  })
+}
+
+test "if the last edition can't be saved, no edition's table is replaced" with scenarios {
+  with_tool(() => {
+    build_editions_and_reword()
+    before = edition_tables()
+    file_details.make_symlink("strings-alps.bin", "ui/strings-west.bin.unchecked")
+    expect run_command("ui").exit_code == 2
+    expect edition_tables() == before
+  })
+}
+
+// One edition may be replaced without the other, so each is watched in turn.
+test "after a kill, a power cut or a disk error, each edition's table is the old one or the new"
+    with scenarios {
+  set_time_limit(120s)
+  other = each("alps", "west")
+  with_tool(() => {
+    build_editions_and_reword()
+    check_all_or_nothing("ui", ignored_files: [
+      "ui/strings-{other}.bin",
+      "ui/strings-alps.bin.unchecked",
+      "ui/strings-west.bin.unchecked",
+    ])
+  })
+}
+
+test "two builds of editions at once act as if one ran after the other" with scenarios {
+  set_time_limit(120s)
+  first = each("ui", takeover_command)
+  with_tool(() => {
+    build_editions_and_reword()
+    check_concurrent(first, "ui")
+  })
+}
+
+type Choices = List<Choice> where 1 <= it.size <= 3
+
+test "any editions show what a build without editions does" (edits: List<Edit>, choices: Choices)
+    with scenarios {
+  var product = Product.new(), listed = List<Text>()
+  for change in edits { product.apply(change) }
+  for at, choice in choices {
+    tags = json.encode(positions_in(choice).map(position => copy four_languages()[position].tag))
+    listed.push("\{\"name\": \"e{at}\", \"languages\": {tags}, \"bank_size\": {14 + 2 * at}}")
+  }
+
+  with_tool(() => {
+    write_file("ui/strtab.json", product_settings)
+    build_and_compare(edit product, :built)
+    write_file("ui/strtab.json", with_editions(product_settings, "[{listed.join(", ")}]"))
+    expect run_command("ui").exit_code == 0
+    for before, texts in whole_table() {
+      for at, choice in choices {
+        for position, text in on_edition("e{at}", before + 1) {
+          expect text == if choice.has(position) { texts[position] } else { "(nothing)" }
+        }
+      }
+    }
   })
 }
