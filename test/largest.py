@@ -1,7 +1,7 @@
 #!/usr/bin/env python3
 """Builds a table with every message number and nearly all of its 256 banks of 64 KiB, and then
-reads it back with a reader that shares no code with the program or with the old lookup. Last,
-it takes that table over.
+reads it back with a reader that shares no code with the program or with the old lookup. Then
+it takes that table over, and does it all again with 16 editions.
 
 LANGUAGES sets how many languages there are. slow/ runs this with the most that a table can have.
 """
@@ -74,10 +74,38 @@ def take_over():
     return run.returncode, run.stdout, run.stderr.decode()
 
 
-# The table can be taken over, and a slip in its very last entry or the ledger's last line is found.
+# The table can be taken over.
 shutil.copy("ui/numbers.json", "ui/shipped.json")
 assert take_over() == (0, report, "")
 
+
+def texts_in(data, language):
+    """Every message's text, in the language that a table has at this position."""
+    _, size, _, _, count = struct.unpack_from("<4sIHHB", data)
+    places = 13 + 16 * count + 2 * MESSAGES
+    for message in range(MESSAGES):
+        bank, offset = struct.unpack_from("<BH", data, places + 3 * (message * count + language))
+        start = places + 3 * MESSAGES * count + bank * size
+        yield data[start + offset:data.index(0, start + offset, start + size)]
+
+
+# The most editions each show what that table does. One has every language, backward, and no bank to
+# spare. The others have banks of another size, and leave out the languages that they fall back to.
+editions = [{"name": "all", "languages": tags[::-1], "max_banks": bank_count}] + [
+    {"name": f"e{at}", "languages": [tags[-1 - at % 8]], "bank_size": 4096 + at} for at in range(15)
+]
+write_json("strtab.json", {"bank_size": BANK_SIZE, "languages": listed, "editions": editions})
+report = subprocess.run([os.environ["PROGRAM"], "ui"], check=True, stdout=subprocess.PIPE).stdout
+assert report.startswith(f"Edition all (banks: {bank_count} of {bank_count})".encode())
+for edition in editions:
+    with open(f"ui/strings-{edition['name']}.bin", "rb") as file:
+        data = file.read()
+    for language, tag in enumerate(edition["languages"]):
+        assert list(texts_in(data, language)) == list(texts_in(table, tags.index(tag))), tag
+assert take_over() == (0, report, "")
+
+# A slip in the whole table's very last entry, or in the ledger's last line, is found.
+write_json("strtab.json", {"bank_size": BANK_SIZE, "languages": listed})
 last_key = f"m{MESSAGES - 1}"
 write_json(f"languages/{tags[-1]}.json", translations(LANGUAGES - 1) | {last_key: "slip"})
 difference = f'message {MESSAGES} in {tags[-1]} is "{shown[last_key]}" in strings.bin'
