@@ -1,13 +1,13 @@
 // One build of a folder: what's read, what's saved, and in which order.
 
 import io
-import ./catalog { Catalog, Edition }
+import ./catalog { Catalog, Edition, is_edition_of, is_valid }
 import ./comparison { OldSize }
 import ./ledger { Ledger, SharedNumber, Unreadable, keeps_numbers }
 import ./report
-import ./sources { are_recorded }
-import ./string_table
-import ./table_format { header_of, is_table, is_table_for, number_at }
+import ./sources { Settings, are_recorded }
+import ./string_table { StringTable }
+import ./table_format { has_languages, header_of, is_table, is_table_for, number_at }
 import ./takeover { were_found_alike }
 
 pub const settings_name = "strtab.json"
@@ -86,8 +86,11 @@ fn check_against_shipped(folder: Path, ledger: Ledger) {
 // The editions whose last tables are checked. A strings.bin from before there were any has shipped
 // too.
 fn names_to_check(editions: [Edition]) -> List<Text?> {
+  claim result.has(none) and every edition in editions { result.has(edition.name) }
+
   var names = editions.map(edition => copy edition.name)
   names.push_unique(none)
+  prove every at, edition in editions { names[at] == edition.name }
   names
 }
 
@@ -140,9 +143,21 @@ fn check_against_last_tables(folder: Path, editions: [Edition], ledger: Ledger) 
   for name in names_to_check(editions) { check_against_last_table(folder, name, ledger) }
 }
 
+// Whether these bytes were read from the edition's last table, and have its bank size and tags.
+spec fn is_last_table(folder: Path, edition: Edition, bytes: [u8]) -> Bool {
+  header_of(bytes).bank_size == edition.bank_size
+    and has_languages(bytes, edition.languages)
+    and any io.read(path, _) returned got {
+      path == table_file(folder, edition.name) and got == bytes
+    }
+}
+
 // The settings are checked before any text is read, or a bank size that's too small would be
 // reported as a text that's too long.
 fn load_table_to_take_over(folder: Path, edition: Edition) -> List<u8> {
+  proved require every language in edition.languages { language.tag.size < 16 }
+  claim if succeeds { is_last_table(folder, edition, result) }
+
   bytes = io.read(table_file(folder, edition.name)) catch io.Error { reason: :missing, .. } {
     fail NothingToTakeOver { edition: edition.name }
   }
@@ -150,6 +165,38 @@ fn load_table_to_take_over(folder: Path, edition: Edition) -> List<u8> {
   outline = string_table.outline_of(bytes) else fail NotATable { edition: edition.name }
   takeover.check_settings(outline, edition)
   bytes
+}
+
+fn load_tables_to_take_over(folder: Path, settings: Settings) -> List<List<u8>> {
+  claim if succeeds {
+    result.size == settings.editions.size
+      and every at, edition in settings.editions { is_last_table(folder, edition, result[at]) }
+  }
+
+  var tables = List<List<u8>>()
+  for done, edition in settings.editions {
+    invariant tables.size == done
+    invariant every at in 0..done { is_last_table(folder, settings.editions[at], tables[at]) }
+
+    tables.push(load_table_to_take_over(folder, edition))
+  }
+
+  tables
+}
+
+fn write_tables(catalog: Catalog, editions: [Edition]) -> List<StringTable> {
+  proved require is_valid(catalog)
+  proved require every edition in editions { is_edition_of(edition, catalog.languages) }
+  claim if succeeds {
+    result.size == editions.size and every at, edition in editions {
+      is_table_for(result[at].bytes, catalog, edition)
+        and header_of(result[at].bytes).banks <= edition.max_banks
+    }
+  }
+
+  var tables = List<StringTable>()
+  for edition in editions { tables.push(string_table.write(catalog, edition)) }
+  tables
 }
 
 fn save_ledger(folder: Path, ledger: Ledger) {
@@ -238,8 +285,7 @@ pub fn run(folder: Path, is_takeover: Bool) {
   claim before save_unchecked(_, edition, bytes) {
     if is_takeover {
       any io.read(path, _) returned last_table {
-        path == table_file(folder, edition.name)
-          and were_found_alike(last_table, bytes, edition.languages)
+        path == table_file(folder, edition.name) and were_found_alike(last_table, bytes, edition)
       }
     }
   }
@@ -308,21 +354,20 @@ pub fn run(folder: Path, is_takeover: Bool) {
   last_ledger = load_ledger(folder)
   check_against_shipped(folder, last_ledger)
   for name in names_to_check(editions) { refuse_linked_table(folder, name) }
-  taken_over = if is_takeover {
-    editions.map(edition => load_table_to_take_over(folder, edition))
-  } else {
-    none
-  }
-
+  taken_over = if is_takeover { load_tables_to_take_over(folder, settings) } else { none }
   if not is_takeover { check_against_last_tables(folder, editions, last_ledger) }
 
   var ledger = copy last_ledger
   catalog = sources.read_catalog(settings, edit ledger, tag => io.read(language_file(folder, tag)))
-  written = editions.map(edition => string_table.write(catalog, edition))
+  written = write_tables(catalog, editions)
 
   // A takeover has to name its first difference, so it only looks for a missing line after that.
   if taken_over is some(last_tables) {
     for at, edition in editions {
+      invariant every done in 0..at {
+        were_found_alike(last_tables[done], written[done].bytes, editions[done])
+      }
+
       takeover.check_texts(last_tables[at], written[at].bytes, edition)
     }
 
@@ -330,12 +375,27 @@ pub fn run(folder: Path, is_takeover: Bool) {
   }
 
   save_ledger(folder, ledger)
-  for at, edition in editions { save_unchecked(folder, edition, written[at].bytes) }
   for at, edition in editions {
+    invariant every done in 0..at { save_unchecked(_, editions[done], _) returned _ }
+    invariant every save_unchecked(_, earlier, _) returned _ {
+      every later in at..editions.size { earlier.name != editions[later].name }
+    }
+
+    save_unchecked(folder, edition, written[at].bytes)
+  }
+
+  for at, edition in editions {
+    invariant every done in 0..at { comparison.compare(_, editions[done], _) returned _ }
+
     if at > 0 { io.write_stdout("\n") }
     io.write_stdout(report.space(catalog, edition, written[at]))
     io.write_stdout(report.agreement(catalog, edition, check_saved_table(folder, catalog, edition)))
   }
 
-  for edition in editions { publish(folder, edition) }
+  for at, edition in editions {
+    invariant every done in 0..at { publish(_, editions[done]) returned _ }
+    invariant every later in at..editions.size { publish(_, editions[later]) never returned _ }
+
+    publish(folder, edition)
+  }
 }

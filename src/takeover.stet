@@ -49,12 +49,12 @@ spec fn had_same_texts(last_table: [u8], new_table: [u8], languages: [Language])
   }
 }
 
-// Whether a device can't tell the two tables apart.
-pub spec fn were_found_alike(last_table: [u8], new_table: [u8], languages: [Language]) -> Bool {
+// Whether a device can't tell the two tables apart. The claim on `check_texts` says what it found.
+pub spec fn were_found_alike(last_table: [u8], new_table: [u8], edition: Edition) -> Bool {
   header_of(last_table).bank_size == header_of(new_table).bank_size
-    and has_languages(last_table, languages)
-    and has_languages(new_table, languages)
-    and had_same_texts(last_table, new_table, languages)
+    and has_languages(last_table, edition.languages)
+    and has_languages(new_table, edition.languages)
+    and check_texts(last_table, new_table, edition) returned _
 }
 
 pub fn check_settings(last_table: Outline, edition: Edition) {
