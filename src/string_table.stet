@@ -5,10 +5,11 @@ import ./catalog {
   BankLimit, BankSize, Catalog, Edition, Language, Message, is_edition_of, is_valid, max_bank_size,
   max_banks,
 }
-import ./fallback { shown_text }
+import ./fallback { shown_text, text_for }
 import ./old_packing { after_entries, after_texts, is_no_further, old_bank_count }
 import ./table_format {
-  Header, byte_at, has_tag, header_of, is_string_at, is_table, is_table_for, number_at, pair_at,
+  Header, byte_at, has_tag, header_of, is_string_at, is_table, is_table_for, leads_to, number_at,
+  pair_at,
 }
 
 const magic = "STRT"
@@ -237,6 +238,28 @@ pub fn write(catalog: Catalog, edition: Edition) -> StringTable {
     used_by_bank: layout.banks.map(bank => bank.size),
     unshared_bytes: entries.text_of_entry.sum(text => entries.texts[text].size + 1),
     distinct_bytes: entries.texts.sum(text => text.size + 1),
+  }
+}
+
+// An edition never shows anything but what a build without editions does, for that number and tag.
+pub proof fn shows_the_same(
+  catalog: Catalog,
+  edition: Edition,
+  at: Size,
+  column: Size,
+  other: Size,
+) {
+  require is_valid(catalog) and is_edition_of(edition, catalog.languages)
+  require at < catalog.messages.size and column < edition.languages.size
+  require other < catalog.languages.size
+    and catalog.languages[other].tag == edition.languages[column].tag
+
+  spec text = text_for(catalog.languages, catalog.messages[at].translations, other)
+  claim if write(catalog, edition) returns regional
+      and write(catalog, Edition.whole(catalog.bank_size, catalog.languages)) returns whole {
+    number_at(regional.bytes, at) == number_at(whole.bytes, at)
+      and leads_to(regional.bytes, at, column, text)
+      and leads_to(whole.bytes, at, other, text)
   }
 }
 
