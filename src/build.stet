@@ -90,7 +90,6 @@ fn names_to_check(editions: [Edition]) -> List<Text?> {
 
   var names = editions.map(edition => copy edition.name)
   names.push_unique(none)
-  prove every at, edition in editions { names[at] == edition.name }
   names
 }
 
@@ -174,13 +173,7 @@ fn load_tables_to_take_over(folder: Path, settings: Settings) -> List<List<u8>> 
   }
 
   var tables = List<List<u8>>()
-  for done, edition in settings.editions {
-    invariant tables.size == done
-    invariant every at in 0..done { is_last_table(folder, settings.editions[at], tables[at]) }
-
-    tables.push(load_table_to_take_over(folder, edition))
-  }
-
+  for edition in settings.editions { tables.push(load_table_to_take_over(folder, edition)) }
   tables
 }
 

@@ -114,6 +114,8 @@ fn list_entries(catalog: Catalog, edition: Edition) -> Entries {
         after_texts(texts, edition.bank_size),
         after_entries(catalog, edition, done, column),
       )
+
+      // Adding a text leaves the earlier messages' entries right.
       invariant every at in 0..done {
         has_entries(texts, text_of_entry, catalog, edition, at, edition.languages.size)
       }
