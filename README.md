@@ -14,11 +14,12 @@ Building needs a C compiler, and the program needs the folder main.foreign besid
 ## The folder
 | File | What it holds |
 |-|-|
-| strtab.json | The `bank_size` in bytes, and the `languages`. Each has a `tag`, and may name an earlier language as its `fallback`. Otherwise it falls back to the first. |
+| strtab.json | The `bank_size` in bytes, and the `languages`. Each has a `tag`, and may name an earlier language as its `fallback`. Otherwise it falls back to the first. It may also list `editions`. |
 | languages/TAG.json | Each message's key and text. The first language says which messages there are. In the others, leave a key out to use the fallback. |
 | numbers.json | The ledger: every number that has been given out, by key. The command adds to it. **Commit it, and never remove a line.** |
 | shipped.json | Optional. A copy of numbers.json that you make at each release. The command never writes it. |
 | strings.bin | The table that's written. legacy/strtab.h describes the format. |
+| strings-NAME.bin | With editions, each one's table, which is written in place of strings.bin. |
 
 For a new product, start numbers.json as `{}`.
 
@@ -28,6 +29,33 @@ to 65,536 bytes.
 It exits with 1 if the input is refused, 2 for a wrong argument or a file that can't be read or
 written, and 3 if the two tables differ. The table is written as strings.bin.unchecked, and only
 becomes strings.bin once the two agree.
+
+## Regional editions
+To build a smaller table for each region, list 1 to 16 editions in strtab.json:
+
+    "editions": [
+      {"name": "alps", "languages": ["de-AT"], "bank_size": 4096, "max_banks": 8},
+      {"name": "west", "languages": ["fr", "en"]}
+    ]
+
+| Setting | What it is |
+|-|-|
+| `name` | It has the form of a tag. No two may be equal, even ignoring case. |
+| `languages` | One or more of the product's tags, without repeats, in the table's order. |
+| `bank_size` | Optional. It defaults to the product's. |
+| `max_banks` | Optional. It's 1 to 256, and defaults to 256. |
+
+Each table has every message, numbered by the one ledger, and only the texts that it shows. Fallbacks
+still go through the languages that it leaves out, so alps shows de-AT, else de, else en. Every
+language's file is still checked against the product's bank size. A build is refused if an edition
+shows a text that's too long for its own banks, or takes more than `max_banks`. The report has a part
+for each edition.
+
+What this page says of strings.bin goes for each edition's table, and `--takeover` needs them all.
+None is replaced until all have passed the comparison. **A failure while they're being replaced may
+leave some old and some new,** so build again before you ship. A leftover strings.bin is left as it
+is, but still has to be a table whose numbers are in the ledger. The table of an edition that's no
+longer listed is ignored.
 
 ## Protecting shipped numbers
 At each release, copy the ledger and commit the copy:
@@ -62,18 +90,21 @@ libraries say they are.
   language's file and lands under its own key, and there's a gap only where the file has nothing.
   Each language has the fallback that the settings name, or else the first language. Well-formed
   translations are only refused for a text that's too long, a key that the first language lacks,
-  more than 65,535 messages, or a new message when the numbers have run out.
-- **The table's bytes.** The table that's saved has just those languages and those messages'
+  more than 65,535 messages, or a new message when the numbers have run out. Each edition has the
+  name, languages and limits that the settings give it. With none, one table has every language.
+- **The table's bytes.** A table that's saved has just its edition's languages and those messages'
   numbers, in rising order. Each entry leads to the language's own translation if it has one, and
   otherwise to what its fallback shows. That string and its zero byte are inside one bank. The banks
-  have the size in the settings, and there are at most 256.
-- **Space.** If the old writer can fit the messages that were read, they still fit, in no more banks
-  than it takes.
+  have the size in the settings, and there are at most `max_banks`, or else 256.
+- **Editions.** For each number and tag, an edition's table leads to the same text as the table of a
+  build without editions.
+- **Space.** If the old writer can fit what a table shows within its limit, it still fits, in no more
+  banks than the old writer takes.
 - **Numbers.** The ledger that's saved keeps every number that was read, under the same key, and no
   two keys have the same number. It has every number in the new table, under that message's key, and
   is saved before the table is. Its text reads back as the same numbers. No number is recorded
-  until strings.bin, if it's there, has been found to be a whole table whose numbers are all in the
-  ledger that was read.
+  until strings.bin and each listed edition's last table, if they're there, have been found to be
+  whole tables whose numbers are all in the ledger that was read.
 - **Shipped numbers.** If shipped.json is there, nothing is saved unless the ledger that's saved has
   every one of its numbers under the same key.
 - **A takeover.** It only saves a table with the same bank size and tags as strings.bin, and only
@@ -82,8 +113,9 @@ libraries say they are.
 - **The comparison.** It only passes once the old lookup has returned the same string from both
   writers' tables for every message in every language, and has found no other number in the new one.
 - **Publishing.** strings.bin is only replaced by renaming strings.bin.unchecked, after that has
-  been saved, read back, and has passed the comparison with the messages that were read. The only
-  other file that the command saves is the ledger.
+  been saved, read back, and has passed the comparison with the messages that were read. No
+  edition's table is replaced until every edition's has passed. The only other file that the command
+  saves is the ledger.
 - **Refusals.** A build that has saved anything can only fail for a file that can't be read or
   written, or in the comparison. So one that's refused has changed no file.
 
@@ -98,9 +130,10 @@ libraries say they are.
 
 ## What's checked on every run
 That the old lookup really returns the same bytes from both tables, for every message in every
-language. The old writer follows the fallbacks with its own code. Every other number from 0 to
-65,535, such as a removed message's, has to return nothing from the new table. A takeover also checks
-that the lookup returns the same from the new table as from strings.bin.
+language. The old writer follows the fallbacks with its own code, even through languages that an
+edition leaves out. Every other number from 0 to 65,535, such as a removed message's, has to return
+nothing from the new table. A takeover also checks that the lookup returns the same from the new table
+as from strings.bin.
 
 ## What's only tested
 - The C code and its glue, which has the loop that tries every number. That the old writer's table
@@ -109,6 +142,8 @@ that the lookup returns the same from the new table as from strings.bin.
   and some builds fail. They're drawn at random, and compared with a plain model.
 - That a right ledger passes the check against shipped.json, that a takeover with no difference
   passes, and which difference an error names. A takeover's slips are drawn at random too.
+- Which edition and key a refusal names, and that it prints nothing on standard output. That a
+  leftover strings.bin and an unlisted edition's table are left alone.
 - Which number a new message gets, and that a gap in the numbers isn't filled.
 - Builds that overlap, or are cut off by a kill, a power loss or a disk error.
 - That a build doesn't replace a link, or write through one.
@@ -116,4 +151,5 @@ that the lookup returns the same from the new table as from strings.bin.
 - That every ending that can be shared is. Packing may take more banks than the fewest possible.
 - The largest tables. With 65,535 messages, 12 languages take about 2 seconds, and 255 take about
   25 seconds and 1.3 GB (slow/most_languages.sh). A takeover takes about half as long again. Texts
-  that nearly fill a bank can take longer.
+  that nearly fill a bank can take longer. Each edition is compared by itself, so 16 editions of one
+  of those 12 languages take about 8 seconds, and 16 of all 255 take about 3 minutes and 2.1 GB.
