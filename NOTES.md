@@ -1,7 +1,10 @@
 # Notes
 
 ## Open questions about the spec
-None.
+- May `--defines` add to numbers.json? Its ticket only says that it writes no table. **It does record
+  a new message's number,** since a number counts as shipped once it's given out (rule 2). Otherwise
+  the next edit could give a number that's in the firmware to another message. So a message that's
+  only tried out uses up a number.
 
 ## Rules that must always hold
 1. The device shows the same bytes for a message number, whichever writer made its table.
@@ -20,6 +23,9 @@ None.
     editions.
 11. No edition's table has more banks than its limit.
 12. No edition's table is replaced unless every edition has passed.
+13. Each line of `--defines` has the number that a build of the same folder gives that message.
+14. No two lines of `--defines` have the same name.
+15. `--defines` never writes or replaces a table.
 
 ## Other rules
 ### Settled by the owner
@@ -80,3 +86,14 @@ None.
 - A takeover checks every edition's bank size and languages before it reads any language's file, and
   names a difference in any edition before a number that the ledger lacks.
 - If an edition fails the comparison, the report stops there. Every edition's unchecked file is left.
+
+### `--defines`
+- Rules 2, 7 and 9 go for it too. So it's refused as a build is for a wrong numbers.json or
+  shipped.json, and for a last table that's a link, isn't a table or has a number that the ledger
+  lacks. It takes turns with builds of the same folder.
+- A text that's too long for the product's own `bank_size` makes a bad language file, and is refused.
+  Too many banks aren't, with or without editions.
+- Two messages with the same name are only named if nothing else is refused.
+- A removed message's name is free, so a new key that gives the same name takes it, with a new number.
+- It only saves numbers.json if a message is new. If the list then can't be printed, it fails, and
+  the new numbers stay recorded.
