@@ -3,6 +3,7 @@
 import io
 import ./catalog { Catalog, Edition, is_edition_of, is_valid }
 import ./comparison { OldSize }
+import ./defines
 import ./ledger { Ledger, SharedNumber, Unreadable, keeps_numbers }
 import ./report
 import ./sources { Settings, are_recorded }
@@ -19,6 +20,9 @@ pub fn table_name(edition: Text?) -> Text {
 }
 
 pub fn unchecked_name(edition: Text?) -> Text { "{table_name(edition)}.unchecked" }
+
+// `defines` is a build that ends once the messages have their numbers, and prints those.
+pub type Job = build | takeover | defines
 
 pub data NoLedger {}
 pub data BadShippedFile { reason: Text }
@@ -232,7 +236,7 @@ spec fn is_listed(edition: Edition) -> Bool {
   last sources.parse_settings returned settings and settings.editions.has(edition)
 }
 
-pub fn run(folder: Path, is_takeover: Bool) {
+pub fn run(folder: Path, job: Job) {
   // Nothing is read until the folder has been locked, and each parser is given its own file.
   claim before io.read(_, _) { io.Folder.lock returned _ }
   claim before sources.parse_settings(contents) { was_just_read(settings_file(folder), contents) }
@@ -276,7 +280,7 @@ pub fn run(folder: Path, is_takeover: Bool) {
 
   // A takeover only writes a table that the device can't tell from its edition's last one.
   claim before save_unchecked(_, edition, bytes) {
-    if is_takeover {
+    if job is :takeover {
       any io.read(path, _) returned last_table {
         path == table_file(folder, edition.name) and were_found_alike(last_table, bytes, edition)
       }
@@ -309,9 +313,14 @@ pub fn run(folder: Path, is_takeover: Bool) {
   }
 
   // A build that succeeds has published every table, and one that fails hasn't finished doing so.
-  claim succeeds
-    == (last sources.parse_settings returned settings
-      and every edition in settings.editions { publish(_, edition) returned _ })
+  claim if job is not :defines {
+    succeeds
+      == (last sources.parse_settings returned settings
+        and every edition in settings.editions { publish(_, edition) returned _ })
+  }
+
+  // Printing the numbers never writes or replaces a table.
+  claim if job is :defines { save_unchecked never called and publish never called }
 
   // A refused build changes no file. Once anything has been saved, a build can only fail for a file
   // that can't be read or written, or because the two writers' tables differ.
@@ -347,11 +356,20 @@ pub fn run(folder: Path, is_takeover: Bool) {
   last_ledger = load_ledger(folder)
   check_against_shipped(folder, last_ledger)
   for name in names_to_check(editions) { refuse_linked_table(folder, name) }
-  taken_over = if is_takeover { load_tables_to_take_over(folder, settings) } else { none }
-  if not is_takeover { check_against_last_tables(folder, editions, last_ledger) }
+  taken_over = if job is :takeover { load_tables_to_take_over(folder, settings) } else { none }
+  if job is not :takeover { check_against_last_tables(folder, editions, last_ledger) }
 
   var ledger = copy last_ledger
   catalog = sources.read_catalog(settings, edit ledger, tag => io.read(language_file(folder, tag)))
+  if job is :defines {
+    header = defines.header(catalog.messages)
+
+    // A printed number may end up in the firmware, so no later edit may give it to another message.
+    if ledger.numbers != last_ledger.numbers { save_ledger(folder, ledger) }
+    io.write_stdout(header)
+    return
+  }
+
   written = write_tables(catalog, editions)
 
   // A takeover has to name its first difference, so it only looks for a missing line after that.

@@ -1,4 +1,4 @@
-// strtab [--takeover] FOLDER
+// strtab [--takeover | --defines] FOLDER
 //
 // Builds a device's string table from the translations in a folder.
 import cli
@@ -8,6 +8,7 @@ import system
 import ./build { ledger_name, settings_name, shipped_name, table_name, unchecked_name }
 import ./catalog { max_number }
 import ./comparison
+import ./defines
 import ./ledger
 import ./sources
 import ./string_table
@@ -21,7 +22,8 @@ claim never uses files except [build.run]
 data Options {
   folder: cli.File,  // has strtab.json, numbers.json and languages/
   takeover: Bool,    // refuse unless each new table shows just what its last one does
-}
+  defines: Bool,     // write no table, but record new numbers and print a #define for each message
+} where not (takeover and defines), "--takeover and --defines can't be given together"
 
 Options is cli.Cli { folder as "FOLDER" }
 
@@ -62,7 +64,15 @@ const no_ledger_advice = "Restore it, or if nothing has ever shipped, create it 
 
 fn main() -> u8 {
   options = cli.read<Options>("strtab") catch e { return cli.report(e) }
-  build.run(options.folder.path(), options.takeover) catch failure {
+  job: build.Job = if options.defines {
+    :defines
+  } else if options.takeover {
+    :takeover
+  } else {
+    :build
+  }
+
+  build.run(options.folder.path(), job) catch failure {
     message = match failure {
       io.Error(e) => return stop(:file_error, e.unquoted())
       comparison.Mismatch(e) => return stop(:tables_differ, describe_mismatch(e))
@@ -77,6 +87,8 @@ fn main() -> u8 {
       build.LinkedTable(e) => "{table_name(e.edition)} is a link, so it wasn't replaced"
       build.UnrecordedNumber(e) =>
         "{table_name(e.edition)} has message {e.number}, which has to be added to {ledger_name}"
+      defines.SharedName(e) =>
+        "{quote(e.first_key)} and {quote(e.second_key)} would both be named {e.name}"
       ledger.Unreadable(e) => "{ledger_name}: {e.reason}"
       ledger.SharedNumber(e) => "{ledger_name}: {e.reason()}"
       ledger.LostLine(e) =>

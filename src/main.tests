@@ -911,3 +911,141 @@ test "any editions show what a build without editions does" (edits: List<Edit>, 
     }
   })
 }
+
+const defines_command = "--defines ui"
+
+fn expect_defines(lines: [Text]) {
+  stdout = lines.map(line => "#define {line}\n").join("")
+  expect run_command(defines_command) == CommandResult { exit_code: 0, stdout }
+}
+
+// Sets up a product with just one language.
+fn prepare_english(texts: Str, numbers: Str) {
+  write_file("ui/strtab.json", `{"bank_size": 32, "languages": [{"tag": "en"}]}`)
+  write_file("ui/languages/en.json", texts)
+  write_file("ui/numbers.json", numbers)
+}
+
+test "--defines lists the messages by number, leaves out removed ones, and writes no table"
+    with scenarios {
+  with_tool(() => {
+    write_file("ui/strtab.json", settings.replace("16", "32"))
+    write_file(
+      "ui/languages/en.json",
+      `{"ok": "OK", "last": "Last", "door_open": "Door open", "blank": "", "tank": "Tank"}`,
+    )
+    write_file("ui/languages/de.json", `{"door_open": "Tür offen"}`)
+    write_file(
+      "ui/numbers.json",
+      `{"tank": 10, "door_open": 1, "descale": 3, "ok": 7, "last": 65535, "blank": 0}`,
+    )
+    before = saved_state()
+    expect_defines(["MSG_BLANK 0", "MSG_DOOR_OPEN 1", "MSG_OK 7", "MSG_TANK 10", "MSG_LAST 65535"])
+    expect saved_state() == before
+    expect_refusal("strings.bin is missing, so there's nothing to take over", takeover_command)
+  })
+}
+
+test "--defines prints nothing if there are no messages" with scenarios {
+  with_tool(() => {
+    prepare_english("\{}", `{"gone": 1}`)
+    expect_defines([])
+  })
+}
+
+test "--defines can't be given with --takeover" with scenarios {
+  with_tool(() => {
+    before = saved_state()
+    run = run_command("--defines --takeover ui")
+    expect run.exit_code == 2 and run.stdout == ""
+    expect run.stderr.contains("--takeover and --defines can't be given together")
+    expect saved_state() == before
+  })
+}
+
+test "--defines makes a name of any key" with scenarios {
+  with_tool(() => {
+    prepare_english(
+      `{"menu.Wi-Fi": "x", "tür": "x", "2 cups": "x", "": "x", "日本": "x", "a\n😀b": "x", "ß": "x"}`,
+      `{"menu.Wi-Fi": 1, "tür": 2, "2 cups": 3, "": 4, "日本": 5, "a\n😀b": 6, "ß": 7}`,
+    )
+    expect_defines([
+      "MSG_MENU_WI_FI 1", "MSG_T_R 2", "MSG_2_CUPS 3", "MSG_ 4", "MSG___ 5", "MSG_A__B 6",
+      "MSG__ 7",
+    ])
+  })
+}
+
+test "keys with the same name use up no numbers in --defines, and can still be built"
+    with scenarios {
+  numbers =
+    each(`{"ok": 1, "door-open": 2, "Door_open": 3, "OK": 4}`, `{"door-open": 2, "Door_open": 3}`)
+  with_tool(() => {
+    prepare_english(
+      `{"ok": "OK", "OK": "OK", "door-open": "Door open", "Door_open": "open"}`,
+      numbers,
+    )
+    expect_refusal(`"door-open" and "Door_open" would both be named MSG_DOOR_OPEN`, defines_command)
+    expect run_command("ui") == CommandResult {
+      exit_code: 0,
+      stdout: """
+        Language  Translated  From fallback
+        en                 4              0
+
+        Bank  Used  Free
+        0       13    19
+
+        Space                     Bytes
+        Strings, without sharing     21
+        Shared as equal strings      -3
+        Shared as endings            -5
+        Free in banks                19
+        Header and index             49
+        Table                        81
+
+        Checked 4 messages in 1 language: both writers' tables return the same bytes.
+        The old writer's table takes 81 bytes, with 1 bank.
+
+        """,
+    }
+  })
+}
+
+test "--defines prints one list, even if no edition fits or a removed key has the same name"
+    with scenarios {
+  editions = `[{"name": "mini", "languages": ["de"], "bank_size": 4}, `
+    + `{"name": "west", "languages": ["en"], "bank_size": 6, "max_banks": 1}]`
+  with_tool(() => {
+    write_file("ui/strtab.json", with_editions(settings.replace("16", "32"), editions))
+    write_file("ui/languages/en.json", `{"go": "Go", "stop": "Stop"}`)
+    write_file("ui/languages/de.json", `{"stop": "Halt"}`)
+    write_file("ui/numbers.json", `{"STOP": 1, "go": 2, "stop": 3}`)
+    expect_defines(["MSG_GO 2", "MSG_STOP 3"])
+  })
+}
+
+test "--defines refuses a key that the first language doesn't have" with scenarios {
+  with_tool(() => {
+    write_file("ui/languages/en.json", `{"go": "Go"}`)
+    write_file("ui/languages/de.json", `{"gone": "Weg"}`)
+    write_file("ui/numbers.json", `{"go": 1, "gone": 2}`)
+    expect_refusal(
+      `languages/de.json: "gone" isn't a message, since en doesn't have it`,
+      defines_command,
+    )
+  })
+}
+
+test "a number that --defines has printed stays with its message, whatever is edited next"
+    with scenarios {
+  with_tool(() => {
+    build_and_add_a_message()
+    last_table = read_file_bytes("ui/strings.bin")
+    expect_defines(["MSG_OPEN 2", "MSG_STOP 3"])
+    expect read_file_bytes("ui/strings.bin") == last_table
+
+    write_file("ui/languages/en.json", `{"erase": "Erase", "stop": "Stop", "open": "open"}`)
+    expect run_command("ui").exit_code == 0
+    expect [2, 3, 4].map(number => on_device(number)[0]) == ["open", "Stop", "Erase"]
+  })
+}
