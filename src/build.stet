@@ -335,6 +335,7 @@ pub fn run(folder: Path, job: Job) {
     files.read,
     io.Folder.open_to_edit,
     io.Folder.lock,
+    io.sync_parent,
     save_ledger,
     save_unchecked,
     publish,
@@ -343,6 +344,7 @@ pub fn run(folder: Path, job: Job) {
     files.read,
     io.Folder.open_to_edit,
     io.Folder.lock,
+    io.sync_parent,
     io.save,
     io.rename,
   ]
@@ -365,7 +367,13 @@ pub fn run(folder: Path, job: Job) {
     header = defines.header(catalog.messages)
 
     // A printed number may end up in the firmware, so no later edit may give it to another message.
-    if ledger.numbers != last_ledger.numbers { save_ledger(folder, ledger) }
+    // If nothing is new, the file is left alone, but a run that was cut off may not have synced it.
+    if ledger.numbers == last_ledger.numbers {
+      io.sync_parent(ledger_file(folder))
+    } else {
+      save_ledger(folder, ledger)
+    }
+
     io.write_stdout(header)
     return
   }

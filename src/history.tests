@@ -78,6 +78,18 @@ pub fn Product.ledger(self) -> Map<Text, Int> {
   Map.of_pairs(List.filled_by(@numbered.size, at => ("{@numbered[at].name}", at + 1)))
 }
 
+// What --defines should print.
+pub fn Product.header(self) -> Text {
+  var lines = ""
+  for at, key in @numbered {
+    if @entries.any(entry => entry.key == key) {
+      lines.add("#define MSG_{key.name.upper_ascii()} {at + 1}\n")
+    }
+  }
+
+  lines
+}
+
 // What a device should show for a number in each language, in the form of `samples.shown`.
 pub fn Product.shows(self, number: Int) -> List<Text> {
   for entry in @entries {

@@ -124,6 +124,7 @@ test "a refused build says why, and changes nothing" with scenarios {
   with_tool(() => {
     write_file("ui/{name}", contents)
     expect_refusal(message)
+    expect_refusal(message, defines_command)
   })
 }
 
@@ -136,6 +137,9 @@ test "strings that need too many banks are refused, and use up no numbers" with 
       json.encode(Map.of_pairs(List.filled_by(257, at => ("m{at}", at.zero_pad(9))))),
     )
     expect_refusal("the strings take 2570 bytes, and couldn't be packed into 256 banks")
+
+    // Their numbers can still be printed.
+    expect_defines(List.filled_by(257, at => "MSG_M{at} {at + 3}"))
   })
 }
 
@@ -283,7 +287,9 @@ test "a ledger that has moved or lost a shipped number is refused" with scenario
   with_tool(() => {
     replace_stop_with_erase()
     write_file("ui/numbers.json", merged)
-    expect_refusal(`shipped.json has "stop" as number 2, but numbers.json doesn't`)
+    for command in ["ui", defines_command] {
+      expect_refusal(`shipped.json has "stop" as number 2, but numbers.json doesn't`, command)
+    }
   })
 }
 
@@ -508,8 +514,9 @@ test "after a kill, a power cut or a disk error, the table is the old one or the
   })
 }
 
-// How a build ends, after some edits. The disk fails once it has made `syncs` syncs.
-type Ending = built | built_without_last_table | refused | disk_fails(syncs: SyncCount)
+// How a build ends, after some edits. The disk fails once it has made `syncs` syncs. `printed` is a
+// run of --defines in place of a build.
+type Ending = built | built_without_last_table | refused | printed | disk_fails(syncs: SyncCount)
 type SyncCount = Int where 0 <= it <= 6
 type Edits = List<Edit> where it.size <= 6
 type History = List<(Edits, Ending)> where it.size <= 8
@@ -538,6 +545,13 @@ fn build_and_compare(edit product: Product, ending: Ending) {
     :refused => {
       write_file("ui/languages/de-AT.json", `{"typo": ""}`)
       expect_refusal(`languages/de-AT.json: "typo" isn't a message, since en doesn't have it`)
+      return
+    }
+    :printed => {
+      product.number_new_messages()
+      expect run_command(defines_command)
+        == CommandResult { exit_code: 0, stdout: product.header() }
+      expect saved_ledger() == product.ledger() and whole_table() == last_table
       return
     }
     :disk_fails(syncs) => {
@@ -583,7 +597,8 @@ test "through any history of builds, a number never changes its message" (builds
 
 test "a message can be removed, replaced, brought back and moved, however the builds end"
     with scenarios {
-  ending = each(Ending.built, :built_without_last_table, :refused, :disk_fails(each(0..7)))
+  ending =
+    each(Ending.built, :built_without_last_table, :refused, :printed, :disk_fails(each(0..7)))
   play([
     ([:write(:lid, [:a]), :write(:door, [:b]), :translate(:door, :de, [:b])], :built),
     ([:remove(:door), :write(:stop, [])], ending),
@@ -774,6 +789,8 @@ test "any edition's last table is guarded, and so is a leftover strings.bin" wit
     ("strings-west.bin", "ui"),
     ("strings.bin", "ui"),
     ("strings.bin", takeover_command),
+    ("strings-west.bin", defines_command),
+    ("strings.bin", defines_command),
   )
   with_tool(() => {
     prepare_editions()
@@ -1047,5 +1064,29 @@ test "a number that --defines has printed stays with its message, whatever is ed
     write_file("ui/languages/en.json", `{"erase": "Erase", "stop": "Stop", "open": "open"}`)
     expect run_command("ui").exit_code == 0
     expect [2, 3, 4].map(number => on_device(number)[0]) == ["open", "Stop", "Erase"]
+  })
+}
+
+test "--defines prints no number that it couldn't record" with scenarios {
+  with_tool(() => {
+    set_disk_fault(:full)
+    run = run_command(defines_command)
+    expect run.exit_code == 2 and run.stdout == ""
+  })
+}
+
+test "after a kill, a power cut or a disk error, the numbers that --defines printed are kept"
+    with scenarios {
+  with_tool(() => {
+    build_and_add_a_message()
+    check_all_or_nothing(defines_command)
+  })
+}
+
+test "--defines and a build at once act as if one ran after the other" with scenarios {
+  (first, second) = each((defines_command, "ui"), ("ui", defines_command))
+  with_tool(() => {
+    build_and_add_a_message()
+    check_concurrent(first, second)
   })
 }
