@@ -1,7 +1,7 @@
 #!/usr/bin/env python3
 """Builds a table with every message number and nearly all of its 256 banks of 64 KiB, and then
 reads it back with a reader that shares no code with the program or with the old lookup. Then
-it takes that table over, and does it all again with 16 editions.
+it takes that table over, and does it all again with 16 editions. It also prints every number.
 
 LANGUAGES sets how many languages there are. slow/ runs this with the most that a table can have.
 """
@@ -40,6 +40,14 @@ write_json("strtab.json", {"bank_size": BANK_SIZE, "languages": listed})
 write_json("numbers.json", {})
 for language, tag in enumerate(tags):
     write_json(f"languages/{tag}.json", translations(language))
+
+# --defines gives out the numbers that the build below does from the same empty ledger.
+header = subprocess.check_output([os.environ["PROGRAM"], "--defines", "ui"], text=True)
+assert header == "".join(f"#define MSG_M{at} {at + 1}\n" for at in range(MESSAGES))
+assert sorted(os.listdir("ui")) == ["languages", "numbers.json", "strtab.json"]
+with open("ui/numbers.json") as file:
+    assert json.load(file) == {f"m{at}": at + 1 for at in range(MESSAGES)}
+write_json("numbers.json", {})
 
 report = subprocess.run([os.environ["PROGRAM"], "ui"], check=True, stdout=subprocess.PIPE).stdout
 assert f"Checked {MESSAGES:,} messages in {LANGUAGES} languages".encode() in report
@@ -103,6 +111,7 @@ for edition in editions:
     for language, tag in enumerate(edition["languages"]):
         assert list(texts_in(data, language)) == list(texts_in(table, tags.index(tag))), tag
 assert take_over() == (0, report, "")
+assert subprocess.check_output([os.environ["PROGRAM"], "--defines", "ui"], text=True) == header
 
 # A slip in the whole table's very last entry, or in the ledger's last line, is found.
 write_json("strtab.json", {"bank_size": BANK_SIZE, "languages": listed})
