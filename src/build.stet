@@ -322,6 +322,28 @@ pub fn run(folder: Path, job: Job) {
   // Printing the numbers never writes or replaces a table.
   claim if job is :defines { save_unchecked never called and publish never called }
 
+  // All that it prints is the header for the messages that were read, and only once their numbers
+  // are safely in a ledger that has passed a build's checks.
+  claim if job is :defines and succeeds {
+    last defines.header returned header and io.printed() == header.bytes
+  }
+
+  claim before io.write_stdout(_) {
+    if job is :defines {
+      last sources.read_catalog returned catalog
+        and last defines.header(messages) returned _
+        and messages == catalog.messages
+        and last sources.parse_settings returned settings
+        and last check_against_last_tables(folder, editions, checked) returned _
+        and editions == settings.editions
+        and last load_ledger(folder) returned was
+        and identical(checked, was)
+        and has_shipped_numbers(folder, was)
+        and ((last save_ledger(_, saved) returned _ and are_recorded(messages, saved))
+          or (io.sync_parent(ledger_file(folder)) returned _ and are_recorded(messages, was)))
+    }
+  }
+
   // A refused build changes no file. Once anything has been saved, a build can only fail for a file
   // that can't be read or written, or because the two writers' tables differ.
   claim succeeds

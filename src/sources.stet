@@ -288,6 +288,15 @@ pub spec fn are_recorded(messages: [Message], ledger: Ledger) -> Bool {
   every message in messages { ledger.numbers.get(message.key) == message.number }
 }
 
+// A later build gives a message the number that was printed for it, and gives no other message that
+// number.
+pub proof fn numbers_last(printed: [Message], ledger: Ledger, built: [Message], later: Ledger) {
+  require are_recorded(printed, ledger), keeps_numbers(ledger, later), are_recorded(built, later)
+  claim every was in printed {
+    every now in built { (was.key == now.key) == (was.number == now.number) }
+  }
+}
+
 // Makes a message for each of the first language's texts.
 fn number_messages(originals: Map<Text, Wording>, edit ledger: Ledger) -> List<Message> {
   claim keeps_numbers(old ledger, ledger)
