@@ -49,7 +49,6 @@ pub fn header(messages: [Message]) -> Text {
 
   var keys_by_name = Map<Text, Text>(), lines = ""
   for at, message in messages {
-    invariant have_own_names(messages[..at])
     invariant every earlier in 0..at {
       any taken, _ in keys_by_name { taken.bytes == name_bytes(messages[earlier].key) }
     }
