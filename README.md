@@ -57,6 +57,23 @@ leave some old and some new,** so build again before you ship. A leftover string
 is, but still has to be a table whose numbers are in the ledger. The table of an edition that's no
 longer listed is ignored.
 
+## The firmware's header
+To get the message numbers without building any table:
+
+    strtab --defines ui > messages.h
+
+It prints a line such as `#define MSG_DOOR_OPEN 1` for each message, in rising order of number. A
+removed message has none. The name is `MSG_` and the key, with ASCII letters in upper case, and an
+underscore for each code point that isn't an ASCII letter or digit. If two messages would have the
+same name, it's refused, though a build accepts them. Of several such pairs, the error gives the one
+whose higher number is lowest.
+
+**It adds a new message's number to numbers.json, so commit that as you would after a build.** A
+later build then gives the message the number that was printed.
+
+It checks the folder's files as a build does, but the texts needn't fit an edition's banks or any
+limit on their count. It can't be given with `--takeover`.
+
 ## Protecting shipped numbers
 At each release, copy the ledger and commit the copy:
 
@@ -116,6 +133,11 @@ libraries say they are.
   been saved, read back, and has passed the comparison with the messages that were read. No
   edition's table is replaced until every edition's has passed. The only other file that the command
   saves is the ledger.
+- **The header.** `--defines` prints just one line for each message that was read, in rising order of
+  number, with the name described above. No two lines have the same name, and it only refuses the
+  names if two are the same. Nothing is printed until the ledger has each number under its message's
+  key, and has passed the checks against shipped.json and the last tables. A build whose ledger keeps
+  those lines gives each message the same number. It never writes or replaces a table.
 - **Refusals.** A build that has saved anything can only fail for a file that can't be read or
   written, or in the comparison. So one that's refused has changed no file.
 
@@ -139,11 +161,14 @@ as from strings.bin.
 - The C code and its glue, which has the loop that tries every number. That the old writer's table
   has no numbers but those that it's given, and that a right table passes the comparison.
 - Histories of builds, in which messages are added, removed, brought back, reworded and reordered,
-  and some builds fail. They're drawn at random, and compared with a plain model.
+  and some builds fail or are runs of `--defines`. They're drawn at random, and compared with a plain
+  model.
 - That a right ledger passes the check against shipped.json, that a takeover with no difference
   passes, and which difference an error names. A takeover's slips are drawn at random too.
 - Which edition and key a refusal names, and that it prints nothing on standard output. That a
   leftover strings.bin and an unlisted edition's table are left alone.
+- Which job the options choose. Which pair of keys `--defines` names, and that it works while the
+  texts don't fit in a table.
 - Which number a new message gets, and that a gap in the numbers isn't filled.
 - Builds that overlap, or are cut off by a kill, a power loss or a disk error.
 - That a build doesn't replace a link, or write through one.
