@@ -100,57 +100,57 @@ can it know of a number that only shipped in an earlier table. Once it has passe
 shipped.json.
 
 ## What's proved
-The proofs don't rule out a panic, and take the files' contents to be what Stet's `io` and `json`
-libraries say they are.
+Here "the table" is strings.bin, or each edition's table.
 
-- **Reading.** The messages are exactly the first language's keys. Each translation is read from its
-  language's file and lands under its own key, and there's a gap only where the file has nothing.
-  Each language has the fallback that the settings name, or else the first language. Well-formed
-  translations are only refused for a text that's too long, a key that the first language lacks,
-  more than 65,535 messages, or a new message when the numbers have run out. Each edition has the
-  name, languages and limits that the settings give it. With none, one table has every language.
-- **The table's bytes.** A table that's saved has just its edition's languages and those messages'
-  numbers, in rising order. Each entry leads to the language's own translation if it has one, and
-  otherwise to what its fallback shows. That string and its zero byte are inside one bank. The banks
-  have the size in the settings, and there are at most `max_banks`, or else 256.
-- **Editions.** For each number and tag, an edition's table leads to the same text as the table of a
-  build without editions.
-- **Space.** If the old writer can fit what a table shows within its limit, it still fits, in no more
-  banks than the old writer takes.
-- **Numbers.** The ledger that's saved keeps every number that was read, under the same key, and no
-  two keys have the same number. It has every number in the new table, under that message's key, and
-  is saved before the table is. Its text reads back as the same numbers. No number is recorded
-  until strings.bin and each listed edition's last table, if they're there, have been found to be
-  whole tables whose numbers are all in the ledger that was read.
-- **Shipped numbers.** If shipped.json is there, nothing is saved unless the ledger that's saved has
-  every one of its numbers under the same key.
-- **A takeover.** It only saves a table with the same bank size and tags as strings.bin, and only
-  once the old lookup has returned the same from both, in every language, for every number that it
-  finds in either.
+- **Reading.** The messages are exactly the first language's keys. Each translation comes from its
+  language's file and lands under its own key, and none is dropped. The fallbacks and the editions
+  are those in strtab.json. With no editions, one table has every language.
+- **The table's bytes.** A table that's saved has just its edition's languages, and just the
+  messages' numbers, in rising order. Each message shows the language's own translation if there is
+  one, and otherwise what its fallback shows. No string crosses a bank boundary. The banks have the
+  size in the settings, and there are at most `max_banks`, or else 256.
+- **Editions.** For each number and language, an edition shows the same text as a build without
+  editions.
+- **Space.** What the old writer can fit within a table's limit still fits, in no more banks. But
+  every text also has to fit the product's `bank_size`, even in an edition with larger banks.
+- **Numbers.** A build never removes or changes a line of the ledger that it read, and no two keys
+  have the same number. The new table's numbers are saved in the ledger before the table is, and
+  read back the same. Nothing is saved if strings.bin or a listed edition's last table has a number
+  that the ledger lacks, or isn't the size that its header says.
+- **Shipped numbers.** If shipped.json is there, nothing is saved unless the ledger has every one of
+  its numbers under the same key.
+- **A takeover.** It only saves a table with the last one's bank size and tags. The old lookup first
+  has to return the same from both, in every language, for every number that it finds in either.
 - **The comparison.** It only passes once the old lookup has returned the same string from both
   writers' tables for every message in every language, and has found no other number in the new one.
-- **Publishing.** strings.bin is only replaced by renaming strings.bin.unchecked, after that has
-  been saved, read back, and has passed the comparison with the messages that were read. No
-  edition's table is replaced until every edition's has passed. The only other file that the command
-  saves is the ledger.
-- **The header.** `--defines` prints just one line for each message that was read, in rising order of
-  number, with the name described above. No two lines have the same name, and it only refuses the
-  names if two are the same. Nothing is printed until the ledger has each number under its message's
-  key, and has passed the checks against shipped.json and the last tables. A build whose ledger keeps
-  those lines gives each message the same number. It never writes or replaces a table.
-- **Refusals.** A build that has saved anything can only fail for a file that can't be read or
-  written, or in the comparison. So one that's refused has changed no file.
+- **Publishing.** No table is replaced until every new table has been saved as its unchecked file,
+  has been read back and has passed the comparison. It's then replaced by renaming that file. The
+  only other file that the command saves is the ledger.
+- **The header.** `--defines` prints one line for each message and nothing else, in rising order of
+  number, with the name described above. No two lines have the same name. It prints nothing until
+  the numbers are in the ledger, and that has passed the checks against shipped.json and the last
+  tables. As long as the ledger keeps those lines, a build gives each message the number that was
+  printed. `--defines` never writes or replaces a table.
+- **Refusals.** A build that's refused has changed no file. Once it has saved anything, it can only
+  fail for a file that can't be read or written, or in the comparison.
 
 ### Where the proofs stop
+- They don't rule out a panic, and they trust Stet's `io` and `json` libraries to read the files.
 - Nothing is proved about the C code or its glue. "The table's bytes" is proved against a
   description of the format (src/table_format.stet), and "Space" against one of the old writer's
   packing (src/old_packing.stet). That those match the C code is only tested.
-- They're about one build, and suppose that nothing else changes the folder during it. They trust
-  shipped.json, and numbers.json for any number that isn't in shipped.json. So **a wrong edit or
-  merge can still give such a number to a different message.** Its line's removal is only noticed if
-  the number is in strings.bin, and a move to another key isn't noticed.
+- **That the command accepts good input is only tested.** It's proved just of single steps. Reading
+  only refuses well-formed translations for a text that's too long, a key that the first language
+  lacks, or too many messages or numbers. Packing keeps to "Space". The header's names are only
+  refused if two are the same.
+- They're about one run, and suppose that nothing else changes the folder during it. **A build can
+  overwrite an edit or a pull of numbers.json that's made while it runs.**
+- They trust shipped.json, and numbers.json for any number that isn't in shipped.json. So **a wrong
+  edit or merge can still give such a number to a different message.** A move to another key isn't
+  noticed. A lost line is only noticed if its number is in a last table, which a number that only
+  `--defines` has printed isn't.
 
-## What's checked on every run
+## What's checked in every build
 That the old lookup really returns the same bytes from both tables, for every message in every
 language. The old writer follows the fallbacks with its own code, even through languages that an
 edition leaves out. Every other number from 0 to 65,535, such as a removed message's, has to return
