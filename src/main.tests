@@ -2,7 +2,7 @@
 import file_details
 import server/scenarios {
   CommandResult, check_all_or_nothing, check_concurrent, read_file, read_file_bytes, remove_file,
-  run_command, set_disk_fault, write_file,
+  run_command, set_disk_fault, start_command, write_file,
 }
 import ./catalog { Wording }
 import ./history { Edit, Key, Product, product_settings }
@@ -37,8 +37,8 @@ fn on_device(number: Int) -> List<Text> {
 }
 
 // The name and contents of each file in the folder.
-fn saved_state() -> List<(Text, List<u8>?)> {
-  io.list_names("ui").map(name => ("{name}", read_file_bytes("ui/{name}")))
+fn saved_state(folder: Str = "ui") -> List<(Text, List<u8>?)> {
+  io.list_names("./{folder}").map(name => ("{name}", read_file_bytes("{folder}/{name}")))
 }
 
 fn expect_refusal(message: Str, command: Str = "ui") {
@@ -1088,5 +1088,40 @@ test "--defines and a build at once act as if one ran after the other" with scen
   with_tool(() => {
     build_and_add_a_message()
     check_concurrent(first, second)
+  })
+}
+
+// Runs a command, and makes a change after it has read the ledger but before it has read de.json.
+fn run_during(command: Str, change: fn()) -> CommandResult {
+  set_disk_fault(:stalled("ui/languages/de.json"))
+  process = start_command(command)
+  expect process.wait_for_exit(1s) is none
+  change()
+  set_disk_fault(:ok)
+  exit_code = process.wait_for_exit(1m) else panic("the command didn't end")
+  CommandResult { exit_code, stdout: process.stdout(), stderr: process.stderr() }
+}
+
+// Sets up a second product in other/, with the same keys but its own texts and numbers.
+fn prepare_other_product() {
+  write_file("other/strtab.json", settings.replace("16", "32"))
+  write_file("other/numbers.json", `{"lid": 7, "gone": 1}`)
+  write_file("other/languages/en.json", `{"lid": "Hatch open", "open": "ajar"}`)
+  write_file("other/languages/de.json", `{"lid": "Luke auf"}`)
+}
+
+fn point_current_at(folder: Path) {
+  io.remove("current")
+  file_details.make_symlink(folder, "current")
+}
+
+test "a build whose link is pointed at another product leaves that one alone" with scenarios {
+  with_tool(() => {
+    prepare_other_product()
+    point_current_at("ui")
+    before = saved_state("other")
+    run = run_during("current", () => point_current_at("other"))
+    expect saved_state("other") == before
+    expect run.exit_code == 0 and on_device(2) == ["open", "offen"]
   })
 }
