@@ -352,6 +352,18 @@ pub fn run(folder: Path, job: Job) {
     or (fails comparison.StrayNumber(_))
     or (save_ledger never called and save_unchecked never called and publish never called)
 
+  // A path may lead elsewhere at any moment, so files are only changed in the one folder that was
+  // opened.
+  claim io.Folder.open_to_edit.calls.size <= 1
+  claim never uses files except [
+    files.read,
+    io.Folder.open_to_edit,
+    io.Folder.lock,
+    io.Folder.sync,
+    io.Folder.save,
+    io.Folder.rename,
+  ]
+
   // Files are only changed by those three steps, each in the one way that its own claims describe.
   claim never uses files except [
     files.read,

@@ -4,6 +4,7 @@ import server/scenarios {
   CommandResult, check_all_or_nothing, check_concurrent, read_file, read_file_bytes, remove_file,
   run_command, set_disk_fault, start_command, write_file,
 }
+import sim
 import ./catalog { Wording }
 import ./history { Edit, Key, Product, product_settings }
 import ./legacy { Device, Legacy }
@@ -1123,5 +1124,92 @@ test "a build whose link is pointed at another product leaves that one alone" wi
     run = run_during("current", () => point_current_at("other"))
     expect saved_state("other") == before
     expect run.exit_code == 0 and on_device(2) == ["open", "offen"]
+  })
+}
+
+// Runs a command from a fresh start for each of its file operations in turn, and makes a change
+// just before that one.
+fn change_at_each_operation(
+  command: Str,
+  prepare: fn(),
+  change: concurrent fn(),
+  check: fn(CommandResult),
+) {
+  var operation = 1
+  loop {
+    prepare()
+    (run, changed) =
+      sim.pause_at_file_operation(operation, 1m, () => run_command(command), _ => change())
+    if changed is none { return }
+    check(run)
+    operation += 1
+  }
+}
+
+fn swap_products() {
+  io.rename("ui", "spare")
+  io.rename("other", "ui")
+  io.rename("spare", "other")
+}
+
+// Sets up ui/ and other/ afresh. With links, each one's de.json leads to a file of its own, and
+// the name that other/ uses is a stale file in ui/.
+fn prepare_two_products(option: Str, has_links: Bool) {
+  io.remove_tree("ui")
+  io.remove_tree("other")
+  prepare_takeover()
+  if option != "--takeover" {
+    write_file("ui/languages/en.json", `{"go": "Go", "open": "open"}`)
+  }
+
+  prepare_other_product()
+  point_current_at("ui")
+  if has_links {
+    io.rename("ui/languages/de.json", "ui/languages/new.json")
+    file_details.make_symlink("new.json", "ui/languages/de.json")
+    write_file("ui/languages/old.json", `{"go": "Fahr"}`)
+    io.rename("other/languages/de.json", "other/languages/old.json")
+    file_details.make_symlink("old.json", "other/languages/de.json")
+  }
+}
+
+test "whenever its folder is switched, a run keeps to the one where it began" with scenarios {
+  set_time_limit(120s)
+  option = each("", "--takeover", "--defines")
+  is_moved = each(false, true)
+  has_links = each(false, true)
+  with_tool(() => {
+    prepare_two_products(option, has_links)
+    (ours, theirs) = (saved_state(), saved_state("other"))
+    our_run = run_command("{option} ui")
+    their_run = run_command("{option} other")
+    (ours_after, theirs_after) = (saved_state(), saved_state("other"))
+    expect our_run.exit_code == 0
+
+    var has_begun = false
+    change_at_each_operation(
+      "{option} current",
+      () => prepare_two_products(option, has_links),
+      () => if is_moved { swap_products() } else { point_current_at("other") },
+      run => {
+        if is_moved { swap_products() }
+
+        // A switch that comes before the run has opened its folder just chooses the other product.
+        if not has_begun and run == their_run {
+          expect saved_state() == ours and saved_state("other") == theirs_after
+          return
+        }
+
+        has_begun = true
+        expect saved_state("other") == theirs
+        if has_links and run.exit_code == 2 {
+          expect run.stdout == "" and saved_state() == ours
+        } else {
+          expect run == our_run and saved_state() == ours_after
+        }
+      },
+    )
+
+    expect has_begun
   })
 }
