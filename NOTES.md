@@ -26,6 +26,7 @@
 13. Each line of `--defines` has the number that a build of the same folder gives that message.
 14. No two lines of `--defines` have the same name.
 15. `--defines` never writes or replaces a table.
+16. A run changes files only in the folder where it began, and uses no file from another.
 
 ## Other rules
 ### Settled by the owner
@@ -72,6 +73,9 @@
 - strings.bin is a new file after each build, and doesn't keep the last one's permissions.
 - A file in languages/ that the settings don't list is ignored.
 - A second build of the same folder waits for the first.
+- A run begins when it opens the folder, before it waits for its turn. If the folder is then moved or
+  its link is changed, the run finishes there. But if it still has a file to read through a link, it
+  stops with exit 2, and changes nothing.
 - The same input always gives the same table.
 
 ### Editions

@@ -5,6 +5,7 @@ import ./catalog { Catalog, Edition, is_edition_of, is_valid }
 import ./comparison { OldSize }
 import ./defines
 import ./ledger { Ledger, SharedNumber, Unreadable, keeps_numbers }
+import ./product_folder { ProductFolder }
 import ./report
 import ./sources { Settings, are_recorded }
 import ./string_table { StringTable }
@@ -31,50 +32,41 @@ pub data NotATable { edition: Text? }
 pub data LinkedTable { edition: Text? }
 pub data UnrecordedNumber { edition: Text?, number: Int }
 
-fn settings_file(folder: Path) -> Path { "{folder}/{settings_name}" }
-fn ledger_file(folder: Path) -> Path { "{folder}/{ledger_name}" }
-fn shipped_file(folder: Path) -> Path { "{folder}/{shipped_name}" }
-fn table_file(folder: Path, edition: Text?) -> Path { "{folder}/{table_name(edition)}" }
-fn language_file(folder: Path, tag: Str) -> Path { "{folder}/languages/{tag}.json" }
-
-fn unchecked_file(folder: Path, edition: Text?) -> Path { "{folder}/{unchecked_name(edition)}" }
+fn language_name(tag: Str) -> Text { "languages/{tag}.json" }
 
 // Whether the latest read was of this file, and gave these bytes.
-spec fn was_just_read(file: Path, contents: [u8]) -> Bool {
-  last io.read(path, _) returned got and path == file and got == contents
+spec fn was_just_read(name: Str, contents: [u8]) -> Bool {
+  last ProductFolder.read(_, file) returned got and file == name and got == contents
 }
 
 // A missing ledger isn't an empty one, since starting again would give out shipped numbers.
-fn load_ledger(folder: Path) -> Ledger {
+fn load_ledger(folder: ProductFolder) -> Ledger {
   claim if succeeds {
     last Ledger.parse(contents) returned parsed
       and identical(parsed, result)
-      and was_just_read(ledger_file(folder), contents)
+      and was_just_read(ledger_name, contents)
   }
 
-  contents = io.read(ledger_file(folder)) catch io.Error { reason: :missing, .. } {
-    fail NoLedger {}
-  }
+  contents = folder.read(ledger_name) catch io.Error { reason: :missing, .. } { fail NoLedger {} }
 
   Ledger.parse(contents)
 }
 
 // Whether the ledger has every number in shipped.json under the same key, or there's no such file.
-spec fn has_shipped_numbers(folder: Path, ledger: Ledger) -> Bool {
+spec fn has_shipped_numbers(ledger: Ledger) -> Bool {
   (any Ledger.parse(contents) returned shipped {
     keeps_numbers(shipped, ledger)
-      and any io.read(path, _) returned got { path == shipped_file(folder) and got == contents }
-  })
-    or any io.stat_no_follow(path) returned found { path == shipped_file(folder) and found is none }
+      and any ProductFolder.read(_, file) returned got { file == shipped_name and got == contents }
+  }) or any io.Folder.stat(_, file) returned found { file == shipped_name and found is none }
 }
 
 // A table has no keys, so only the last release's ledger can show that a number has changed hands.
-fn check_against_shipped(folder: Path, ledger: Ledger) {
-  claim if succeeds { has_shipped_numbers(folder, ledger) }
+fn check_against_shipped(folder: ProductFolder, ledger: Ledger) {
+  claim if succeeds { has_shipped_numbers(ledger) }
 
   // A link to a file that's gone also reads as missing, and mustn't turn the check off.
-  if io.stat_no_follow(shipped_file(folder)) is none { return }
-  contents = io.read(shipped_file(folder))
+  if folder.opened.stat(shipped_name) is none { return }
+  contents = folder.read(shipped_name)
   shipped = Ledger.parse(contents) catch problem {
     fail BadShippedFile {
       reason: match problem {
@@ -98,8 +90,8 @@ fn names_to_check(editions: [Edition]) -> List<Text?> {
 }
 
 // Saving refuses a link, but renaming would replace it, and leave its target with the old texts.
-fn refuse_linked_table(folder: Path, edition: Text?) {
-  if io.stat_no_follow(table_file(folder, edition))?.kind == :link { fail LinkedTable { edition } }
+fn refuse_linked_table(folder: ProductFolder, edition: Text?) {
+  if folder.opened.stat(table_name(edition))?.kind == :link { fail LinkedTable { edition } }
 }
 
 // Whether every number in a table belongs to some key in the ledger.
@@ -111,18 +103,18 @@ spec fn has_numbers_of(ledger: Ledger, bytes: [u8]) -> Bool {
 
 // The table that's about to be replaced shows which numbers are in use. If the ledger lacks one,
 // as after a bad merge or a takeover from the old writer, a new message might be given it.
-fn check_against_last_table(folder: Path, edition: Text?, ledger: Ledger) {
+fn check_against_last_table(folder: ProductFolder, edition: Text?, ledger: Ledger) {
   claim if succeeds {
-    (last io.read(path, _) returned bytes
-        and path == table_file(folder, edition)
+    (last ProductFolder.read(_, file) returned bytes
+        and file == table_name(edition)
         and is_table(bytes)
         and has_numbers_of(ledger, bytes))
-      or any io.read(path, _) failed problem {
-        path == table_file(folder, edition) and problem.reason is :missing
+      or any ProductFolder.read(_, file) failed problem {
+        file == table_name(edition) and problem.reason is :missing
       }
   }
 
-  bytes = io.read(table_file(folder, edition)) catch io.Error { reason: :missing, .. } { return }
+  bytes = folder.read(table_name(edition)) catch io.Error { reason: :missing, .. } { return }
   outline = string_table.outline_of(bytes) else fail NotATable { edition }
   recorded = Set.of(ledger.numbers.values().map(number => Int(number)))
   for number in outline.numbers {
@@ -131,37 +123,36 @@ fn check_against_last_table(folder: Path, edition: Text?, ledger: Ledger) {
 }
 
 // Whether this ledger has passed the check against an edition's last table.
-spec fn was_checked(folder: Path, edition: Text?, ledger: Ledger) -> Bool {
-  any check_against_last_table(within, name, checked) returned _ {
-    within == folder and name == edition and identical(checked, ledger)
+spec fn was_checked(edition: Text?, ledger: Ledger) -> Bool {
+  any check_against_last_table(_, name, checked) returned _ {
+    name == edition and identical(checked, ledger)
   }
 }
 
-fn check_against_last_tables(folder: Path, editions: [Edition], ledger: Ledger) {
+fn check_against_last_tables(folder: ProductFolder, editions: [Edition], ledger: Ledger) {
   claim if succeeds {
-    was_checked(folder, none, ledger)
-      and every edition in editions { was_checked(folder, edition.name, ledger) }
+    was_checked(none, ledger) and every edition in editions { was_checked(edition.name, ledger) }
   }
 
   for name in names_to_check(editions) { check_against_last_table(folder, name, ledger) }
 }
 
 // Whether these bytes were read from the edition's last table, and have its bank size and tags.
-spec fn is_last_table(folder: Path, edition: Edition, bytes: [u8]) -> Bool {
+spec fn is_last_table(edition: Edition, bytes: [u8]) -> Bool {
   header_of(bytes).bank_size == edition.bank_size
     and has_languages(bytes, edition.languages)
-    and any io.read(path, _) returned got {
-      path == table_file(folder, edition.name) and got == bytes
+    and any ProductFolder.read(_, file) returned got {
+      file == table_name(edition.name) and got == bytes
     }
 }
 
 // The settings are checked before any text is read, or a bank size that's too small would be
 // reported as a text that's too long.
-fn load_table_to_take_over(folder: Path, edition: Edition) -> List<u8> {
+fn load_table_to_take_over(folder: ProductFolder, edition: Edition) -> List<u8> {
   proved require every language in edition.languages { language.tag.size < 16 }
-  claim if succeeds { is_last_table(folder, edition, result) }
+  claim if succeeds { is_last_table(edition, result) }
 
-  bytes = io.read(table_file(folder, edition.name)) catch io.Error { reason: :missing, .. } {
+  bytes = folder.read(table_name(edition.name)) catch io.Error { reason: :missing, .. } {
     fail NothingToTakeOver { edition: edition.name }
   }
 
@@ -170,10 +161,10 @@ fn load_table_to_take_over(folder: Path, edition: Edition) -> List<u8> {
   bytes
 }
 
-fn load_tables_to_take_over(folder: Path, settings: Settings) -> List<List<u8>> {
+fn load_tables_to_take_over(folder: ProductFolder, settings: Settings) -> List<List<u8>> {
   claim if succeeds {
     result.size == settings.editions.size
-      and every at, edition in settings.editions { is_last_table(folder, edition, result[at]) }
+      and every at, edition in settings.editions { is_last_table(edition, result[at]) }
   }
 
   var tables = List<List<u8>>()
@@ -196,52 +187,53 @@ fn write_tables(catalog: Catalog, editions: [Edition]) -> List<StringTable> {
   tables
 }
 
-fn save_ledger(folder: Path, ledger: Ledger) {
-  claim before io.save(path, contents, durable) {
-    path == ledger_file(folder) and contents == ledger.file_contents().bytes and durable
+fn save_ledger(folder: ProductFolder, ledger: Ledger) {
+  claim before io.Folder.save(_, file, contents, _, durable) {
+    file == ledger_name and contents == ledger.file_contents().bytes and durable
   }
 
-  claim succeeds == (io.save returned _)
+  claim succeeds == (io.Folder.save returned _)
 
-  io.save(ledger_file(folder), ledger.file_contents())
+  folder.opened.save(ledger_name, ledger.file_contents())
 }
 
-fn save_unchecked(folder: Path, edition: Edition, bytes: [u8]) {
-  claim before io.save(path, contents, _) {
-    path == unchecked_file(folder, edition.name) and contents == bytes
+fn save_unchecked(folder: ProductFolder, edition: Edition, bytes: [u8]) {
+  claim before io.Folder.save(_, file, contents, _, _) {
+    file == unchecked_name(edition.name) and contents == bytes
   }
 
-  claim succeeds == (io.save returned _)
+  claim succeeds == (io.Folder.save returned _)
 
-  io.save(unchecked_file(folder, edition.name), bytes)
+  folder.opened.save(unchecked_name(edition.name), bytes)
 }
 
-fn check_saved_table(folder: Path, catalog: Catalog, edition: Edition) -> OldSize {
-  comparison.compare(catalog, edition, io.read(unchecked_file(folder, edition.name)))
+fn check_saved_table(folder: ProductFolder, catalog: Catalog, edition: Edition) -> OldSize {
+  comparison.compare(catalog, edition, folder.read(unchecked_name(edition.name)))
 }
 
-fn publish(folder: Path, edition: Edition) {
-  claim before io.rename(from, to, durable) {
-    from == unchecked_file(folder, edition.name)
-      and to == table_file(folder, edition.name)
+fn publish(folder: ProductFolder, edition: Edition) {
+  claim before io.Folder.rename(_, from, to, durable, into) {
+    from == unchecked_name(edition.name)
+      and to == table_name(edition.name)
       and durable
+      and into is none
   }
 
-  claim succeeds == (io.rename returned _)
+  claim succeeds == (io.Folder.rename returned _)
 
-  io.rename(unchecked_file(folder, edition.name), table_file(folder, edition.name))
+  folder.opened.rename(unchecked_name(edition.name), table_name(edition.name))
 }
 
 spec fn is_listed(edition: Edition) -> Bool {
   last sources.parse_settings returned settings and settings.editions.has(edition)
 }
 
-pub fn run(folder: Path, job: Job) {
+pub fn run(path: Path, job: Job) {
   // Nothing is read until the folder has been locked, and each parser is given its own file.
-  claim before io.read(_, _) { io.Folder.lock returned _ }
-  claim before sources.parse_settings(contents) { was_just_read(settings_file(folder), contents) }
+  claim before ProductFolder.read(_, _) { io.Folder.lock returned _ }
+  claim before sources.parse_settings(contents) { was_just_read(settings_name, contents) }
   claim before sources.parse_translations(tag, contents, _) {
-    was_just_read(language_file(folder, tag), contents)
+    was_just_read(language_name(tag), contents)
   }
 
   claim before sources.read_catalog(settings, _, _) {
@@ -252,25 +244,22 @@ pub fn run(folder: Path, job: Job) {
   // tables'.
   claim before save_ledger(_, _) {
     last sources.parse_settings returned settings
-      and last check_against_last_tables(folder, editions, checked) returned _
+      and last check_against_last_tables(_, editions, checked) returned _
       and editions == settings.editions
-      and last load_ledger(folder) returned was
+      and last load_ledger returned was
       and identical(checked, was)
   }
 
   // The ledger that's saved has every number that the one on disk had, for the same message.
-  claim before save_ledger(into, now) {
-    into == folder and last load_ledger(folder) returned was and keeps_numbers(was, now)
-  }
+  claim before save_ledger(_, now) { last load_ledger returned was and keeps_numbers(was, now) }
 
   // No build goes on to save anything unless every shipped number still belongs to the same key.
-  claim before save_ledger(_, now) { has_shipped_numbers(folder, now) }
+  claim before save_ledger(_, now) { has_shipped_numbers(now) }
 
   // No table is written until its numbers are safely recorded. It's the table for what was read,
   // and is within its edition's limit.
-  claim before save_unchecked(into, edition, bytes) {
-    into == folder
-      and is_listed(edition)
+  claim before save_unchecked(_, edition, bytes) {
+    is_listed(edition)
       and last sources.read_catalog returned catalog
       and is_table_for(bytes, catalog, edition)
       and header_of(bytes).banks <= edition.max_banks
@@ -281,8 +270,8 @@ pub fn run(folder: Path, job: Job) {
   // A takeover only writes a table that the device can't tell from its edition's last one.
   claim before save_unchecked(_, edition, bytes) {
     if job is :takeover {
-      any io.read(path, _) returned last_table {
-        path == table_file(folder, edition.name) and were_found_alike(last_table, bytes, edition)
+      any ProductFolder.read(_, file) returned last_table {
+        file == table_name(edition.name) and were_found_alike(last_table, bytes, edition)
       }
     }
   }
@@ -291,15 +280,14 @@ pub fn run(folder: Path, job: Job) {
   claim before comparison.compare(compared, edition, bytes) {
     last sources.read_catalog returned catalog
       and compared == catalog
-      and was_just_read(unchecked_file(folder, edition.name), bytes)
+      and was_just_read(unchecked_name(edition.name), bytes)
       and save_unchecked(_, edition, _) returned _
-      and after save_unchecked(_, _, _) returned _ { io.read returned _ }
+      and after save_unchecked(_, _, _) returned _ { ProductFolder.read returned _ }
   }
 
   // No edition's last good table is replaced until every edition has passed the comparison.
-  claim before publish(into, edition) {
-    into == folder
-      and is_listed(edition)
+  claim before publish(_, edition) {
+    is_listed(edition)
       and last sources.parse_settings returned settings
       and every listed in settings.editions { comparison.compare(_, listed, _) returned _ }
   }
@@ -334,13 +322,13 @@ pub fn run(folder: Path, job: Job) {
         and last defines.header(messages) returned _
         and messages == catalog.messages
         and last sources.parse_settings returned settings
-        and last check_against_last_tables(folder, editions, checked) returned _
+        and last check_against_last_tables(_, editions, checked) returned _
         and editions == settings.editions
-        and last load_ledger(folder) returned was
+        and last load_ledger returned was
         and identical(checked, was)
-        and has_shipped_numbers(folder, was)
+        and has_shipped_numbers(was)
         and ((last save_ledger(_, saved) returned _ and are_recorded(messages, saved))
-          or (io.sync_parent(ledger_file(folder)) returned _ and are_recorded(messages, was)))
+          or (io.Folder.sync(_, "") returned _ and are_recorded(messages, was)))
     }
   }
 
@@ -369,25 +357,19 @@ pub fn run(folder: Path, job: Job) {
     files.read,
     io.Folder.open_to_edit,
     io.Folder.lock,
-    io.sync_parent,
+    io.Folder.sync,
     save_ledger,
     save_unchecked,
     publish,
   ]
-  claim never uses files except [
-    files.read,
-    io.Folder.open_to_edit,
-    io.Folder.lock,
-    io.sync_parent,
-    io.save,
-    io.rename,
-  ]
-  claim never uses io.save except [save_ledger, save_unchecked]
-  claim never uses io.rename except [publish]
+  claim never uses io.Folder.save except [save_ledger, save_unchecked]
+  claim never uses io.Folder.rename except [publish]
+
+  folder = ProductFolder.open(path)
 
   // Two builds at once could each give the next number to a different message.
-  _lock = io.Folder.open_to_edit(folder).lock()
-  settings = sources.parse_settings(io.read(settings_file(folder)))
+  _lock = folder.opened.lock()
+  settings = sources.parse_settings(folder.read(settings_name))
   editions = settings.editions
   last_ledger = load_ledger(folder)
   check_against_shipped(folder, last_ledger)
@@ -396,14 +378,14 @@ pub fn run(folder: Path, job: Job) {
   if job is not :takeover { check_against_last_tables(folder, editions, last_ledger) }
 
   var ledger = copy last_ledger
-  catalog = sources.read_catalog(settings, edit ledger, tag => io.read(language_file(folder, tag)))
+  catalog = sources.read_catalog(settings, edit ledger, tag => folder.read(language_name(tag)))
   if job is :defines {
     header = defines.header(catalog.messages)
 
     // A printed number may end up in the firmware, so no later edit may give it to another message.
     // If nothing is new, the file is left alone, but a run that was cut off may not have synced it.
     if ledger.numbers == last_ledger.numbers {
-      io.sync_parent(ledger_file(folder))
+      folder.opened.sync()
     } else {
       save_ledger(folder, ledger)
     }
