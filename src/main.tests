@@ -1213,3 +1213,105 @@ test "whenever its folder is switched, a run keeps to the one where it began" wi
     expect has_begun
   })
 }
+
+const unpulled = `{"lid": 1, "open": 2}`
+const pulled = `{"lid": 1, "open": 2, "pulled": 3}`
+
+const changed_ledger_refusal = CommandResult {
+  exit_code: 1,
+  stderr: "strtab: numbers.json has changed or gone since it was read, so run again\n",
+}
+
+fn prepare_new_message() {
+  write_file("ui/numbers.json", unpulled)
+  write_file("ui/languages/en.json", `{"lid": "Lid open", "open": "open", "stop": "Stop"}`)
+}
+
+test "with no new message, a run leaves a pull alone, and goes on with the numbers that it read"
+    with scenarios {
+  command = each("ui", takeover_command, defines_command)
+  with_tool(() => {
+    expect run_command("ui").exit_code == 0
+    undisturbed = run_command(command)
+    expect run_during(command, () => write_file("ui/numbers.json", pulled)) == undisturbed
+    expect read_file("ui/numbers.json") == pulled
+    expect on_device(2) == ["open", "offen"]
+  })
+}
+
+test "with a new message, a run is refused if the ledger has changed or gone" with scenarios {
+  command = each("ui", defines_command)
+  change = each("pulled", "renumbered", "removed", "linked")
+  with_tool(() => {
+    expect run_command("ui").exit_code == 0
+    prepare_new_message()
+    var changed = saved_state()
+    run = run_during(command, () => {
+      match change {
+        "pulled" => write_file("ui/numbers.json", pulled)
+        "renumbered" => write_file("ui/numbers.json", unpulled.replace("2", "3"))
+        "removed" => remove_file("ui/numbers.json")
+        else => {
+          write_file("ui/pulled.json", pulled)
+          remove_file("ui/numbers.json")
+          file_details.make_symlink("pulled.json", "ui/numbers.json")
+        }
+      }
+
+      changed = saved_state()
+    })
+
+    expect run == changed_ledger_refusal and saved_state() == changed
+  })
+}
+
+test "running again after a pull gives the new message a number of its own" with scenarios {
+  with_tool(() => {
+    prepare_new_message()
+    expect run_during("ui", () => write_file("ui/numbers.json", pulled)) == changed_ledger_refusal
+    expect_defines(["MSG_LID 1", "MSG_OPEN 2", "MSG_STOP 4"])
+    expect saved_ledger().get("pulled") == 3
+  })
+}
+
+// The ticket's cases 7 and 8.
+test "the ledger is only written once a message is new" with scenarios {
+  numbers = `{"stop":3,   "gone":5, "go":1}`
+  with_tool(() => {
+    write_file(
+      "ui/strtab.json",
+      `{"bank_size": 32, "languages": [{"tag": "en"}, {"tag": "de", "fallback": "en"}]}`,
+    )
+    write_file("ui/languages/en.json", `{"go": "Go", "stop": "Stop"}`)
+    write_file("ui/languages/de.json", `{"stop": "Halt"}`)
+    write_file("ui/numbers.json", numbers)
+    expect run_command("ui") == CommandResult {
+      exit_code: 0,
+      stdout: """
+        Language  Translated  From fallback
+        en                 2              0
+        de                 1              1
+
+        Bank  Used  Free
+        0       13    19
+
+        Space                     Bytes
+        Strings, without sharing     16
+        Shared as equal strings      -3
+        Shared as endings             0
+        Free in banks                19
+        Header and index             61
+        Table                        93
+
+        Checked 2 messages in 2 languages: both writers' tables return the same bytes.
+        The old writer's table takes 93 bytes, with 1 bank.
+
+        """,
+    }
+
+    expect read_file("ui/numbers.json") == numbers
+    write_file("ui/languages/en.json", `{"rinse": "Rinse", "go": "Go", "stop": "Stop"}`)
+    expect_defines(["MSG_GO 1", "MSG_STOP 3", "MSG_RINSE 6"])
+    expect saved_ledger() == Map.of_pairs([("go", 1), ("stop", 3), ("gone", 5), ("rinse", 6)])
+  })
+}
