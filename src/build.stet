@@ -253,6 +253,16 @@ pub fn run(path: Path, job: Job) {
   // The ledger that's saved has every number that the one on disk had, for the same message.
   claim before save_ledger(_, now) { last load_ledger returned was and keeps_numbers(was, now) }
 
+  // Others may change the ledger during a run. So it's only replaced to add a number, and only if
+  // it has just been read and has no line that would be lost.
+  claim before save_ledger(_, now) {
+    last ProductFolder.read(_, file) returned contents
+      and file == ledger_name
+      and Ledger.parse(contents) returns on_disk
+      and keeps_numbers(on_disk, now)
+      and now.numbers != on_disk.numbers
+  }
+
   // No build goes on to save anything unless every shipped number still belongs to the same key.
   claim before save_ledger(_, now) { has_shipped_numbers(now) }
 

@@ -1315,3 +1315,43 @@ test "the ledger is only written once a message is new" with scenarios {
     expect saved_ledger() == Map.of_pairs([("go", 1), ("stop", 3), ("gone", 5), ("rinse", 6)])
   })
 }
+
+// What becomes of a pull: the run reads it, is refused for it, overwrites it, or has saved already.
+type PullEnding = was_read | refused | lost | came_after
+
+test "whenever a pull comes, its lines are kept, unless it's at the last instant" with scenarios {
+  command = each("ui", defines_command)
+  with_tool(() => {
+    var endings = List<PullEnding>()
+    change_at_each_operation(
+      command,
+      () => {
+        remove_file("ui/strings.bin")
+        prepare_new_message()
+      },
+      () => io.save("ui/numbers.json", pulled),
+      run => {
+        numbers = saved_ledger()
+        if run == changed_ledger_refusal {
+          expect read_file("ui/numbers.json") == pulled
+          expect io.list_names("ui") == ["languages", "numbers.json", "strtab.json"]
+          endings.push(:refused)
+          return
+        }
+
+        expect run.exit_code == 0
+        endings.push(match (numbers.get("pulled"), numbers.get("stop")) {
+          (some(3), some(4)) => :was_read
+          (some(3), none) => :came_after
+          else => :lost
+        })
+      },
+    )
+
+    // No file system can compare and rename in one step. Once the ledger has been opened for the
+    // last time, three are left: to read it, to see that it held still, and the rename.
+    expect endings.count(ending => ending == :lost) == 3
+    endings.dedup()
+    expect endings == [:was_read, :refused, :lost, :came_after]
+  })
+}
