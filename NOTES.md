@@ -1,10 +1,7 @@
 # Notes
 
 ## Open questions about the spec
-- May `--defines` add to numbers.json? Its ticket only says that it writes no table. **It does record
-  a new message's number,** since a number counts as shipped once it's given out (rule 2). Otherwise
-  the next edit could give a number that's in the firmware to another message. So a message that's
-  only tried out uses up a number.
+None.
 
 ## Rules that must always hold
 1. The device shows the same bytes for a message number, whichever writer made its table.
@@ -27,6 +24,7 @@
 14. No two lines of `--defines` have the same name.
 15. `--defines` never writes or replaces a table.
 16. A run changes files only in the folder where it began, and uses no file from another.
+17. No run removes or changes a line of any ledger, apart from the last instant that README.md gives.
 
 ## Other rules
 ### Settled by the owner
@@ -36,7 +34,8 @@
 - A gap in the numbers is never filled. So once the ledger has 65,535, no message can be added.
 - A message is its key. Rewording it keeps its number, and so does bringing back a key that was
   removed. A new meaning needs a new key.
-- A number counts as shipped as soon as it's given out.
+- A number counts as shipped as soon as it's given out. So `--defines` records a new message's
+  number, even if the message is only tried out.
 - The old writer follows the fallbacks with its own code and stores a copy, so the comparison checks
   the command's choice too.
 - The new table is output under another name, and only takes the last good table's place after the
@@ -49,7 +48,10 @@
 ### The rest
 - New messages are numbered from above the highest number in the ledger, in the order of the first
   language's file. The first is 1, so a message only has 0 if the ledger lists it.
+- numbers.json is only written if a message is new.
 - A missing numbers.json or language file is refused, and never taken for an empty one.
+- numbers.json has changed if its bytes have, even if only in their layout. That's the last refusal
+  that a run looks for.
 - shipped.json is compared with numbers.json as it's read, so a lost line is refused even if its key
   would get the same number again. That comes before any refusal about strings.bin.
 - A shipped.json that's a link to a missing file is there but can't be read. One that's a link to
@@ -65,7 +67,7 @@
   names any difference before a number that the ledger lacks, but is still refused for that.
 - The files that a build writes can't be symbolic links, so link to strings.bin and not from it. The
   files that it only reads can be, if they stay inside the folder, or for a language's file, inside
-  languages/.
+  languages/. So numbers.json can be a link until a message is new.
 - A build that isn't refused, but fails, may have recorded new numbers, and may leave
   strings.bin.unchecked behind for the next build to replace. If it fails or is cut off during the
   final rename, the last good table may be the new one, which has passed the comparison.
@@ -99,5 +101,4 @@
   Too many banks aren't, with or without editions.
 - Two messages with the same name are only named if nothing else is refused.
 - A removed message's name is free, so a new key that gives the same name takes it, with a new number.
-- It only saves numbers.json if a message is new. If the list then can't be printed, it fails, and
-  the new numbers stay recorded.
+- If the list can't be printed, it fails, and any new numbers stay recorded.

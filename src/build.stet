@@ -1,6 +1,8 @@
 // One build of a folder: what's read, what's saved, and in which order.
 
+import file_changes { PendingFile, SaveOptions, with_uncommitted_file_in }
 import io
+import system { OpenFile }
 import ./catalog { Catalog, Edition, is_edition_of, is_valid }
 import ./comparison { OldSize }
 import ./defines
@@ -26,6 +28,7 @@ pub fn unchecked_name(edition: Text?) -> Text { "{table_name(edition)}.unchecked
 pub type Job = build | takeover | defines
 
 pub data NoLedger {}
+pub data ChangedLedger {}
 pub data BadShippedFile { reason: Text }
 pub data NothingToTakeOver { edition: Text? }
 pub data NotATable { edition: Text? }
@@ -39,17 +42,19 @@ spec fn was_just_read(name: Str, contents: [u8]) -> Bool {
   last ProductFolder.read(_, file) returned got and file == name and got == contents
 }
 
+// The ledger as a run first read it, and the bytes of its file.
+data LoadedLedger { ledger: Ledger, contents: List<u8> }
+
 // A missing ledger isn't an empty one, since starting again would give out shipped numbers.
-fn load_ledger(folder: ProductFolder) -> Ledger {
+fn load_ledger(folder: ProductFolder) -> LoadedLedger {
   claim if succeeds {
-    last Ledger.parse(contents) returned parsed
-      and identical(parsed, result)
-      and was_just_read(ledger_name, contents)
+    last Ledger.parse(result.contents) returned parsed
+      and identical(parsed, result.ledger)
+      and was_just_read(ledger_name, result.contents)
   }
 
   contents = folder.read(ledger_name) catch io.Error { reason: :missing, .. } { fail NoLedger {} }
-
-  Ledger.parse(contents)
+  LoadedLedger { ledger: Ledger.parse(contents), contents }
 }
 
 // Whether the ledger has every number in shipped.json under the same key, or there's no such file.
@@ -187,14 +192,63 @@ fn write_tables(catalog: Catalog, editions: [Edition]) -> List<StringTable> {
   tables
 }
 
-fn save_ledger(folder: ProductFolder, ledger: Ledger) {
-  claim before io.Folder.save(_, file, contents, _, durable) {
-    file == ledger_name and contents == ledger.file_contents().bytes and durable
+fn refuse_changed_ledger(folder: ProductFolder, loaded: LoadedLedger) {
+  contents = folder.read(ledger_name) catch e {
+    if e.reason is :missing | :is_folder | :changed { fail ChangedLedger {} }
+    fail e
   }
 
-  claim succeeds == (io.Folder.save returned _)
+  if contents != loaded.contents { fail ChangedLedger {} }
+}
 
-  folder.opened.save(ledger_name, ledger.file_contents())
+// A pull or an editor doesn't take the lock, so the file may have changed since it was loaded.
+fn save_ledger(folder: ProductFolder, loaded: LoadedLedger, ledger: Ledger) {
+  claim before with_uncommitted_file_in(_, file, _, _) { file == ledger_name }
+  claim before OpenFile.write_at(_, at, contents) {
+    at == 0 and contents == ledger.file_contents().bytes
+  }
+
+  claim before PendingFile.commit_unsynced(_) {
+    OpenFile.write_at returned _
+      and after OpenFile.write_at(_, _, _) returned _ { OpenFile.sync returned _ }
+  }
+
+  claim if succeeds { PendingFile.commit_unsynced returned _ }
+
+  refuse_changed_ledger(folder, loaded)
+  with_uncommitted_file_in(folder.opened, ledger_name, SaveOptions { mode: 0o666 }, draft => {
+    {
+      draft.file.write_at(0, ledger.file_contents())
+      draft.file.sync()
+    } catch reason {
+      fail folder.opened.error(ledger_name, reason)
+    }
+
+    // Writing can be slow, so it looks again when there's only the rename left to do.
+    refuse_changed_ledger(folder, loaded)
+    draft.commit_unsynced()
+  })
+}
+
+// If no number is new, the file is left alone, but whoever wrote it may not have synced it.
+fn record_numbers(folder: ProductFolder, loaded: LoadedLedger, ledger: Ledger) {
+  claim if succeeds {
+    io.Folder.sync(_, "") returned _
+      and (ledger.numbers == loaded.ledger.numbers
+        or (last save_ledger(_, _, saved) returned _ and identical(saved, ledger)))
+  }
+
+  claim save_ledger.calls.size <= 1
+  claim before save_ledger(_, _, _) { io.Folder.sync never called }
+  claim if fails ChangedLedger(_) { PendingFile.commit_unsynced never called }
+
+  if ledger.numbers == loaded.ledger.numbers {
+    file_changes.sync_reachable(folder.opened, [ledger_name])
+  } else {
+    save_ledger(folder, loaded, ledger)
+  }
+
+  folder.opened.sync()
 }
 
 fn save_unchecked(folder: ProductFolder, edition: Edition, bytes: [u8]) {
@@ -242,29 +296,33 @@ pub fn run(path: Path, job: Job) {
 
   // No number is recorded until the ledger that was read has been found to have all of the last
   // tables'.
-  claim before save_ledger(_, _) {
+  claim before record_numbers(_, _, _) {
     last sources.parse_settings returned settings
       and last check_against_last_tables(_, editions, checked) returned _
       and editions == settings.editions
       and last load_ledger returned was
-      and identical(checked, was)
+      and identical(checked, was.ledger)
   }
 
-  // The ledger that's saved has every number that the one on disk had, for the same message.
-  claim before save_ledger(_, now) { last load_ledger returned was and keeps_numbers(was, now) }
+  // A run keeps every number that the ledger on disk had, for the same message.
+  claim before record_numbers(_, _, now) {
+    last load_ledger returned was and keeps_numbers(was.ledger, now)
+  }
 
   // Others may change the ledger during a run. So it's only replaced to add a number, and only if
-  // it has just been read and has no line that would be lost.
-  claim before save_ledger(_, now) {
-    last ProductFolder.read(_, file) returned contents
-      and file == ledger_name
-      and Ledger.parse(contents) returns on_disk
-      and keeps_numbers(on_disk, now)
-      and now.numbers != on_disk.numbers
+  // it has just been read again and is as it was.
+  claim before save_ledger(_, _, now) {
+    last load_ledger returned was
+      and keeps_numbers(was.ledger, now)
+      and now.numbers != was.ledger.numbers
+  }
+
+  claim before PendingFile.commit_unsynced(_) {
+    last load_ledger returned was and was_just_read(ledger_name, was.contents)
   }
 
   // No build goes on to save anything unless every shipped number still belongs to the same key.
-  claim before save_ledger(_, now) { has_shipped_numbers(now) }
+  claim before record_numbers(_, _, now) { has_shipped_numbers(now) }
 
   // No table is written until its numbers are safely recorded. It's the table for what was read,
   // and is within its edition's limit.
@@ -273,8 +331,8 @@ pub fn run(path: Path, job: Job) {
       and last sources.read_catalog returned catalog
       and is_table_for(bytes, catalog, edition)
       and header_of(bytes).banks <= edition.max_banks
-      and last save_ledger(_, saved) returned _
-      and are_recorded(catalog.messages, saved)
+      and last record_numbers(_, _, recorded) returned _
+      and are_recorded(catalog.messages, recorded)
   }
 
   // A takeover only writes a table that the device can't tell from its edition's last one.
@@ -303,7 +361,7 @@ pub fn run(path: Path, job: Job) {
   }
 
   // Nothing is saved twice, so no file changes after the steps above.
-  claim save_ledger.calls.size <= 1
+  claim record_numbers.calls.size <= 1
   claim before save_unchecked(_, edition, _) {
     comparison.compare never called
       and save_unchecked never failed
@@ -331,14 +389,8 @@ pub fn run(path: Path, job: Job) {
       last sources.read_catalog returned catalog
         and last defines.header(messages) returned _
         and messages == catalog.messages
-        and last sources.parse_settings returned settings
-        and last check_against_last_tables(_, editions, checked) returned _
-        and editions == settings.editions
-        and last load_ledger returned was
-        and identical(checked, was)
-        and has_shipped_numbers(was)
-        and ((last save_ledger(_, saved) returned _ and are_recorded(messages, saved))
-          or (io.Folder.sync(_, "") returned _ and are_recorded(messages, was)))
+        and last record_numbers(_, _, recorded) returned _
+        and are_recorded(messages, recorded)
     }
   }
 
@@ -348,7 +400,9 @@ pub fn run(path: Path, job: Job) {
     or (fails io.Error(_))
     or (fails comparison.Mismatch(_))
     or (fails comparison.StrayNumber(_))
-    or (save_ledger never called and save_unchecked never called and publish never called)
+    or ((record_numbers never called or record_numbers failed ChangedLedger {})
+      and save_unchecked never called
+      and publish never called)
 
   // A path may lead elsewhere at any moment, so files are only changed in the one folder that was
   // opened.
@@ -360,6 +414,11 @@ pub fn run(path: Path, job: Job) {
     io.Folder.sync,
     io.Folder.save,
     io.Folder.rename,
+    file_changes.sync_reachable,
+    with_uncommitted_file_in,
+    OpenFile.write_at,
+    OpenFile.sync,
+    PendingFile.commit_unsynced,
   ]
 
   // Files are only changed by those three steps, each in the one way that its own claims describe.
@@ -368,11 +427,14 @@ pub fn run(path: Path, job: Job) {
     io.Folder.open_to_edit,
     io.Folder.lock,
     io.Folder.sync,
+    file_changes.sync_reachable,
     save_ledger,
     save_unchecked,
     publish,
   ]
-  claim never uses io.Folder.save except [save_ledger, save_unchecked]
+  claim never uses save_ledger except [record_numbers]
+  claim never uses with_uncommitted_file_in except [save_ledger]
+  claim never uses io.Folder.save except [save_unchecked]
   claim never uses io.Folder.rename except [publish]
 
   folder = ProductFolder.open(path)
@@ -381,7 +443,8 @@ pub fn run(path: Path, job: Job) {
   _lock = folder.opened.lock()
   settings = sources.parse_settings(folder.read(settings_name))
   editions = settings.editions
-  last_ledger = load_ledger(folder)
+  loaded = load_ledger(folder)
+  last_ledger = loaded.ledger
   check_against_shipped(folder, last_ledger)
   for name in names_to_check(editions) { refuse_linked_table(folder, name) }
   taken_over = if job is :takeover { load_tables_to_take_over(folder, settings) } else { none }
@@ -393,13 +456,7 @@ pub fn run(path: Path, job: Job) {
     header = defines.header(catalog.messages)
 
     // A printed number may end up in the firmware, so no later edit may give it to another message.
-    // If nothing is new, the file is left alone, but a run that was cut off may not have synced it.
-    if ledger.numbers == last_ledger.numbers {
-      folder.opened.sync()
-    } else {
-      save_ledger(folder, ledger)
-    }
-
+    record_numbers(folder, loaded, ledger)
     io.write_stdout(header)
     return
   }
@@ -419,7 +476,7 @@ pub fn run(path: Path, job: Job) {
     check_against_last_tables(folder, editions, last_ledger)
   }
 
-  save_ledger(folder, ledger)
+  record_numbers(folder, loaded, ledger)
   for at, edition in editions {
     invariant every done in 0..at { save_unchecked(_, editions[done], _) returned _ }
     invariant every save_unchecked(_, earlier, _) returned _ {

@@ -80,6 +80,7 @@ fn main() -> u8 {
       sources.BadSettings(e) => "{settings_name}: {e.reason}"
       sources.BadTranslations(e) => "languages/{e.tag}.json: {e.reason}"
       build.NoLedger(_) => "{ledger_name} is missing. {no_ledger_advice}"
+      build.ChangedLedger(_) => "{ledger_name} has changed or gone since it was read, so run again"
       build.BadShippedFile(e) => "{shipped_name}: {e.reason}"
       build.NothingToTakeOver(e) =>
         "{table_name(e.edition)} is missing, so there's nothing to take over"
