@@ -378,6 +378,10 @@ pub fn run(path: Path, job: Job) {
   // Printing the numbers never writes or replaces a table.
   claim if job is :defines { save_unchecked never called and publish never called }
 
+  // The folder is locked until this returns, so it never waits for a header to be read.
+  claim if job is :defines { io.write_stdout never called }
+  claim never uses Stdout except [io.write_stdout]
+
   // All that it prints is the header for the messages that were read, and only once their numbers
   // are safely in a ledger that has passed a build's checks.
   claim if job is :defines and succeeds {
