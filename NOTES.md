@@ -25,6 +25,7 @@ None.
 15. `--defines` never writes or replaces a table.
 16. A run changes files only in the folder where it began, and uses no file from another.
 17. No run removes or changes a line of any ledger, apart from the last instant that README.md gives.
+18. A header that's waiting to be read never holds up another run.
 
 ## Other rules
 ### Settled by the owner
@@ -96,7 +97,7 @@ None.
 ### `--defines`
 - Rules 2, 7 and 9 go for it too. So it's refused as a build is for a wrong numbers.json or
   shipped.json, and for a last table that's a link, isn't a table or has a number that the ledger
-  lacks. It takes turns with builds of the same folder.
+  lacks. It takes turns with builds of the same folder, and its turn ends before it prints.
 - A text that's too long for the product's own `bank_size` makes a bad language file, and is refused.
   Too many banks aren't, with or without editions.
 - Two messages with the same name are only named if nothing else is refused.

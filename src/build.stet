@@ -282,7 +282,8 @@ spec fn is_listed(edition: Edition) -> Bool {
   last sources.parse_settings returned settings and settings.editions.has(edition)
 }
 
-pub fn run(path: Path, job: Job) {
+// Does all of a job that needs the folder's lock. For `defines`, it returns the header to print.
+fn run_locked(path: Path, job: Job) -> Text? {
   // Nothing is read until the folder has been locked, and each parser is given its own file.
   claim before ProductFolder.read(_, _) { io.Folder.lock returned _ }
   claim before sources.parse_settings(contents) { was_just_read(settings_name, contents) }
@@ -382,20 +383,16 @@ pub fn run(path: Path, job: Job) {
   claim if job is :defines { io.write_stdout never called }
   claim never uses Stdout except [io.write_stdout]
 
-  // All that it prints is the header for the messages that were read, and only once their numbers
-  // are safely in a ledger that has passed a build's checks.
-  claim if job is :defines and succeeds {
-    last defines.header returned header and io.printed() == header.bytes
-  }
-
-  claim before io.write_stdout(_) {
-    if job is :defines {
-      last sources.read_catalog returned catalog
-        and last defines.header(messages) returned _
-        and messages == catalog.messages
-        and last record_numbers(_, _, recorded) returned _
-        and are_recorded(messages, recorded)
-    }
+  // The header is for the messages that were read, and their numbers are safely in a ledger that
+  // has passed a build's checks.
+  claim if succeeds { (result is not none) == (job is :defines) }
+  claim if succeeds and result is some(header) {
+    last sources.read_catalog returned catalog
+      and last defines.header(messages) returned lines
+      and lines == header
+      and messages == catalog.messages
+      and last record_numbers(_, _, recorded) returned _
+      and are_recorded(messages, recorded)
   }
 
   // A refused build changes no file. Once anything has been saved, a build can only fail for a file
@@ -461,8 +458,7 @@ pub fn run(path: Path, job: Job) {
 
     // A printed number may end up in the firmware, so no later edit may give it to another message.
     record_numbers(folder, loaded, ledger)
-    io.write_stdout(header)
-    return
+    return header
   }
 
   written = write_tables(catalog, editions)
@@ -504,4 +500,27 @@ pub fn run(path: Path, job: Job) {
 
     publish(folder, edition)
   }
+
+  none
+}
+
+pub fn run(path: Path, job: Job) {
+  claim never uses files except [run_locked]
+  claim run_locked.calls.size <= 1
+  claim before run_locked(folder, asked) { folder == path and asked == job }
+
+  // All that `defines` prints is its header, and only once the lock has been let go.
+  claim if job is :defines {
+    if succeeds {
+      last defines.header returned header and io.printed() == header.bytes
+    }
+  }
+
+  claim before io.write_stdout(printed) {
+    if job is :defines {
+      last run_locked returned some(header) and printed == header.bytes
+    }
+  }
+
+  if run_locked(path, job) is some(header) { io.write_stdout(header) }
 }
