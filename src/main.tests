@@ -1355,3 +1355,32 @@ test "whenever a pull comes, its lines are kept, unless it's at the last instant
     expect endings == [:was_read, :refused, :lost, :came_after]
   })
 }
+
+const half_pair = "has half of a surrogate pair"
+
+test "half a surrogate pair in a ledger is refused by every kind of run" with scenarios {
+  command = each("ui", takeover_command, defines_command)
+  with_tool(() => {
+    prepare_english(`{"go": "Go"}`, `{"go": 1}`)
+    expect run_command("ui").exit_code == 0
+    write_file("ui/numbers.json", `{"go": 1, "t\udcfcr": 2}`)
+    expect_refusal("numbers.json: {half_pair}", command)
+
+    prepare_english(`{"go": "Go", "stop": "Stop"}`, `{"go": 1, "cup\ud83d": 2}`)
+    expect_refusal("numbers.json: {half_pair}", command)
+
+    prepare_english(`{"go": "Go"}`, `{"go": 1, "t\ufffdr": 2}`)
+    write_file("ui/shipped.json", `{"go": 1, "t\udce4r": 2}`)
+    expect_refusal("shipped.json: {half_pair}", command)
+  })
+}
+
+test "a ledger may have a whole pair, a real U+FFFD, and a backslash before a u" with scenarios {
+  numbers = `{"t\ufffdr": 2, "a\ud83d\ude00b": 4, "c\\udcfc": 9}`
+  with_tool(() => {
+    prepare_english(`{"a😀b": "x", "t�r": "y", "c\\udcfc": "z"}`, numbers)
+    write_file("ui/shipped.json", numbers)
+    expect_defines(["MSG_T_R 2", "MSG_A_B 4", "MSG_C_UDCFC 9"])
+    expect read_file("ui/numbers.json") == numbers
+  })
+}
