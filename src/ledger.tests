@@ -46,3 +46,25 @@ test "the lowest number that's lost or moved is found, wherever its line is" {
   expect ledger_of([("on", 0), ("go", 4), ("off", 7)]).lowest_lost_line(earlier)
     == LostLine { key: "off", number: 4 }
 }
+
+// Ways to write part of a key. They can add up to a whole pair, half of one, or a mere backslash.
+table Piece   | written: Str {
+  high_half   | `\ud83d`
+  low_half    | `\uDE00`
+  replacement | `\ufffd`
+  backslash   | `\\`
+  letters     | "udcfc"
+  emoji       | "😀"
+}
+
+type Pieces = List<Piece> where it.size <= 5
+
+test "a ledger reads a key exactly as a language's file does, or refuses it too" (pieces: Pieces) {
+  contents = `{"` + pieces.map(piece => piece.written).join("") + `": 1}`
+  strictly = json.decode_strict<Map<Text, Number>>(contents) catch _ {
+    expect Ledger.parse(contents) fails Unreadable { .. }
+    return
+  }
+
+  expect Ledger.parse(contents).numbers == strictly
+}
