@@ -59,6 +59,7 @@ None.
   numbers.json protects nothing.
 - A key that the first language doesn't have is refused in the others, so a message has to be
   removed from every file. A repeated key, a `null` and an unknown setting are refused too.
+- Half a surrogate pair is refused in any of the JSON files.
 - A text is stored as its UTF-8 bytes, unchanged. It can't have a zero byte, and has to be at least
   one byte shorter than a bank.
 - A tag is 1 to 15 ASCII letters, digits, hyphens or underscores, and its case matters.

@@ -103,6 +103,11 @@ pub fn Ledger.parse(contents: [u8]) -> Ledger {
     json.decode_saved<Map<Text, Number>>(contents) returns numbers and result.numbers == numbers
   }
 
+  // `decode_saved` would read it as U+FFFD, which makes another key.
+  if json.has_lone_surrogate(contents) {
+    fail Unreadable { reason: "has half of a surrogate pair" }
+  }
+
   numbers = json.decode_saved<Map<Text, Number>>(contents) catch e {
     fail Unreadable { reason: json_errors.describe(e) }
   }
@@ -110,9 +115,20 @@ pub fn Ledger.parse(contents: [u8]) -> Ledger {
   Ledger.of(numbers)
 }
 
-pub fn Ledger.file_contents(self) -> Text { json.pretty(json.encode(@numbers)) + "\n" }
+pub fn Ledger.file_contents(self) -> Text {
+  contents = json.pretty(json.encode(@numbers)) + "\n"
+
+  // `reads_back` needs this, and `json.pretty` doesn't claim it.
+  if json.has_lone_surrogate(contents) {
+    panic("the ledger was written with half of a surrogate pair")
+  }
+
+  contents
+}
 
 // The next build reads back exactly the numbers that this one saved.
 pub proof fn reads_back(ledger: Ledger) {
-  claim Ledger.parse(ledger.file_contents().bytes).numbers == ledger.numbers
+  claim if ledger.file_contents() returns contents {
+    Ledger.parse(contents.bytes).numbers == ledger.numbers
+  }
 }
