@@ -1384,3 +1384,15 @@ test "a ledger may have a whole pair, a real U+FFFD, and a backslash before a u"
     expect read_file("ui/numbers.json") == numbers
   })
 }
+
+test "a fallback of null is refused, for any language" with scenarios {
+  (languages, at) = each(
+    (`{"tag": "en"}, {"tag": "de", "fallback": null}`, 1),
+    (`{"tag": "en", "fallback": null}`, 0),
+  )
+  command = each("ui", takeover_command, defines_command)
+  with_tool(() => {
+    write_file("ui/strtab.json", `{"bank_size": 32, "languages": [` + languages + `]}`)
+    expect_refusal(`strtab.json: "languages[` + "{at}" + `].fallback": is null`, command)
+  })
+}

@@ -101,10 +101,6 @@ test "any other edition is refused" {
   expect editions_in(`[{` + fields + `}]`) fails BadSettings { .. }
 }
 
-test "a fallback of null is the same as none" {
-  expect with_languages(`{"tag": "en"}, {"tag": "de", "fallback": null}`).languages[1].fallback == 0
-}
-
 test "messages get the ledger's numbers, and their gaps are kept" {
   catalog = read_pair(`{"on": "On", "off": "Off", "end": "."}`, `{"end": "", "on": "An"}`)
   expect catalog.messages == [
