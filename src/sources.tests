@@ -101,6 +101,38 @@ test "any other edition is refused" {
   expect editions_in(`[{` + fields + `}]`) fails BadSettings { .. }
 }
 
+// The path of every value in a tree, at any depth.
+fn paths_in(tree: json.Tree) -> List<List<Text>> {
+  steps: List<(Text, json.Tree)> = match tree {
+    :list(items) => List.filled_by(items.size, at => ("{at}", copy items[at]))
+    :object(fields) =>
+      List.filled_by(fields.names.size, at => (copy fields.names[at], copy fields.values[at]))
+    else => []
+  }
+
+  var paths: List<List<Text>> = [[]]
+  for (step, inner) in steps {
+    for rest in paths_in(inner) { paths.push([copy step] + rest) }
+  }
+
+  paths
+}
+
+test "no setting can be null" {
+  contents = with_editions(
+    product_settings,
+    `[{"name": "alps", "languages": ["de-AT"], "bank_size": 20, "max_banks": 1}]`,
+  )
+  expect parse_settings(contents).editions.size == 1
+
+  every_setting = json.parse(contents).root().tree()
+  for path in paths_in(every_setting) {
+    var changed = copy every_setting
+    _ = changed.edit_at(path.map(step => step[..]), value => { value = :null })
+    expect parse_settings(changed.json()) fails BadSettings { .. }
+  }
+}
+
 test "messages get the ledger's numbers, and their gaps are kept" {
   catalog = read_pair(`{"on": "On", "off": "Off", "end": "."}`, `{"end": "", "on": "An"}`)
   expect catalog.messages == [
