@@ -36,6 +36,7 @@ type ListedEditions = List<ListedEdition>
 
 data SettingsFile { bank_size: BankSize, languages: ListedLanguages, editions: ListedEditions? }
 
+ListedLanguage is Json { null_is_none = false }
 ListedEdition is Json { null_is_none = false }
 SettingsFile is Json { null_is_none = false }
 
