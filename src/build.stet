@@ -323,7 +323,9 @@ fn run_locked(path: Path, job: Job) -> Text? {
   }
 
   // No build goes on to save anything unless every shipped number still belongs to the same key.
-  claim before record_numbers(_, _, now) { has_shipped_numbers(now) }
+  claim before record_numbers(_, _, now) {
+    has_shipped_numbers(now) and last load_ledger returned was and has_shipped_numbers(was.ledger)
+  }
 
   // No table is written until its numbers are safely recorded. It's the table for what was read,
   // and is within its edition's limit.

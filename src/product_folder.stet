@@ -12,6 +12,12 @@ pub fn ProductFolder.open(path: Path) -> ProductFolder {
 // `name` is a file at the top of the folder, or in languages/.
 pub fn ProductFolder.read(self, name: Str) -> List<u8> {
   claim never uses files except [files.read]
+  claim if succeeds {
+    (last io.Folder.read(_, file, _) returned got and file == name and got == result)
+      or (last ProductFolder.read_through_link(_, link) returned linked
+        and link == name
+        and linked == result)
+  }
 
   @opened.read(name) catch io.Error { reason: :link, .. } { @read_through_link(name) }
 }

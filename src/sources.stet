@@ -374,7 +374,16 @@ pub fn read_catalog<E>(
       }
     }
 
+    spec before = messages
     for edit message in messages { message.translations.push(texts.get(message.key)) }
+
+    // Without these, the prover's search sometimes runs out.
+    prove have_texts(messages, position, texts)
+    prove every at in 0..position {
+      every earlier: Map<Text, Wording> {
+        if have_texts(before, at, earlier) { have_texts(messages, at, earlier) }
+      }
+    }
   }
 
   Catalog { bank_size: settings.bank_size, languages: settings.languages, messages }
