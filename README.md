@@ -16,7 +16,7 @@ Building needs a C compiler, and the program needs the folder main.foreign besid
 |-|-|
 | strtab.json | The `bank_size` in bytes, and the `languages`. Each has a `tag`, and may name an earlier language as its `fallback`. Otherwise it falls back to the first. It may also list `editions`. |
 | languages/TAG.json | Each message's key and text. The first language says which messages there are. In the others, leave a key out to use the fallback. |
-| numbers.json | The ledger: every number that has been given out, by key. The command adds to it. **Commit it, and never remove a line.** |
+| numbers.json | The ledger: every number that has been given out, by key. The command only writes it to add a new message. **Commit it, and never remove a line.** |
 | shipped.json | Optional. A copy of numbers.json that you make at each release. The command never writes it. |
 | strings.bin | The table that's written. legacy/strtab.h describes the format. |
 | strings-NAME.bin | With editions, each one's table, which is written in place of strings.bin. |
@@ -29,6 +29,21 @@ to 65,536 bytes.
 It exits with 1 if the input is refused, 2 for a wrong argument or a file that can't be read or
 written, and 3 if the two tables differ. The table is written as strings.bin.unchecked, and only
 becomes strings.bin once the two agree.
+
+## If the folder changes during a run
+Runs of one folder take turns, but a pull or an editor doesn't wait for them.
+
+- **The ledger.** A run with no new message doesn't write numbers.json, and goes on with the numbers
+  that it read. One with a new message is refused if numbers.json has changed or gone since it was
+  read, so run it again. **A change at the very last instant can still be lost.** That's between the
+  run's last read of the file and the rename that replaces it, when it has already written and synced
+  the new one. A program that keeps the old file open, and writes to it later, loses that too.
+- **The folder.** If it's moved, or a link to it is pointed elsewhere, the run finishes in the folder
+  where it began, however late the switch comes. If it still has a file to read through a link, it
+  stops with exit 2 instead, and changes nothing.
+- **Output.** `--defines` ends its turn before it prints, so a header can be read as slowly as you
+  like. A build prints its report during its turn. So a report that's too long for its pipe, as one
+  for many editions of many languages can be, holds up other runs until it's read.
 
 ## Regional editions
 To build a smaller table for each region, list 1 to 16 editions in strtab.json:
@@ -114,9 +129,11 @@ Here "the table" is strings.bin, or each edition's table.
 - **Space.** What the old writer can fit within a table's limit still fits, in no more banks. But
   every text also has to fit the product's `bank_size`, even in an edition with larger banks.
 - **Numbers.** A build never removes or changes a line of the ledger that it read, and no two keys
-  have the same number. The new table's numbers are saved in the ledger before the table is, and
-  read back the same. Nothing is saved if strings.bin or a listed edition's last table has a number
-  that the ledger lacks, or isn't the size that its header says.
+  have the same number. The ledger is only replaced to add a number, and only if the run's latest
+  read was of that file and found it unchanged. The new table's numbers are in the ledger before the
+  table is saved. A saved ledger reads back the same, which relies on a check at every save that it
+  has no half of a surrogate pair. Nothing is saved if strings.bin or a listed edition's last table
+  has a number that the ledger lacks, or isn't the size that its header says.
 - **Shipped numbers.** If shipped.json is there, nothing is saved unless the ledger has every one of
   its numbers under the same key.
 - **A takeover.** It only saves a table with the last one's bank size and tags. The old lookup first
@@ -126,11 +143,14 @@ Here "the table" is strings.bin, or each edition's table.
 - **Publishing.** No table is replaced until every new table has been saved as its unchecked file,
   has been read back and has passed the comparison. It's then replaced by renaming that file. The
   only other file that the command saves is the ledger.
+- **One folder.** A run opens one folder to edit, and changes no file by its path. Following a link
+  to the right file, and never into another product, is only tested.
 - **The header.** `--defines` prints one line for each message and nothing else, in rising order of
   number, with the name described above. No two lines have the same name. It prints nothing until
   the numbers are in the ledger, and that has passed the checks against shipped.json and the last
   tables. As long as the ledger keeps those lines, a build gives each message the number that was
-  printed. `--defines` never writes or replaces a table.
+  printed. `--defines` never writes or replaces a table, and prints nothing while it has the
+  folder's lock.
 - **Refusals.** A build that's refused has changed no file. Once it has saved anything, it can only
   fail for a file that can't be read or written, or in the comparison.
 
@@ -143,8 +163,8 @@ Here "the table" is strings.bin, or each edition's table.
   only refuses well-formed translations for a text that's too long, a key that the first language
   lacks, or too many messages or numbers. Packing keeps to "Space". The header's names are only
   refused if two are the same.
-- They're about one run, and suppose that nothing else changes the folder during it. **A build can
-  overwrite an edit or a pull of numbers.json that's made while it runs.**
+- They're about one run, and the files as it read them. They can't rule out a change to numbers.json
+  at the last instant, as described above.
 - They trust shipped.json, and numbers.json for any number that isn't in shipped.json. So **a wrong
   edit or merge can still give such a number to a different message.** A move to another key isn't
   noticed. A lost line is only noticed if its number is in a last table, which a number that only
@@ -170,6 +190,8 @@ as from strings.bin.
 - Which job the options choose. Which pair of keys `--defines` names, and that it works while the
   texts don't fit in a table.
 - Which number a new message gets, and that a gap in the numbers isn't filled.
+- A pull, or a switch of the folder, before each of a run's file operations. That links which stay
+  inside the folder can be read through, and that other runs end while a header waits in a pipe.
 - Builds that overlap, or are cut off by a kill, a power loss or a disk error.
 - That a build doesn't replace a link, or write through one.
 - The files' names, what counts as a well-formed file, the report, the messages and the exit codes.
