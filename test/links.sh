@@ -39,3 +39,7 @@ expect_link 0 languages ui/moved "$here/current/moved"
 expect_link 2 strtab.json outside.json ../outside.json
 expect_link 2 languages/de.json ui/moved ../moved
 expect_link 2 languages outside ../outside
+
+# These end up inside their folders, but leave them on the way.
+expect_link 2 languages/de.json ui/languages/moved ../languages/moved
+expect_link 2 strtab.json ui/moved ../ui/moved
