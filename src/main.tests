@@ -2,54 +2,28 @@
 import file_details
 import server/scenarios {
   CommandResult, check_all_or_nothing, check_concurrent, read_file, read_file_bytes, remove_file,
-  run_command, set_disk_fault, start_command, write_file,
+  run_command, set_disk_fault, write_file,
 }
-import sim
 import ./catalog { Wording }
-import ./history { Edit, Key, Product, product_settings }
+import ./history { Edit, Key, Product }
 import ./legacy { Device, Legacy }
-import ./samples {
-  Choice, english_and_german, four_languages, positions_in, shown, with_editions, write_old,
+import ./samples { Choice, english_and_german, four_languages, positions_in, write_old }
+import ./tool {
+  Sample, SampleEdition, build_and_add_a_message, change_at_each_operation, defines_command,
+  expect_defines, expect_refusal, kettle, old_product, on_device, run_during, saved_ledger,
+  saved_state, takeover_command,
 }
 
-const settings = `{"bank_size": 16, "languages": [{"tag": "en"}, {"tag": "de"}]}`
-
-// Runs a test's commands on a machine whose folder ui/ is ready for its first build.
-fn with_tool(scene: fn()) {
-  scenarios.run(
-    main,
-    autostart: false,
-    files: [
-      ("ui/strtab.json", settings),
-      ("ui/numbers.json", "\{}"),
-      ("ui/languages/en.json", `{"lid": "Lid open", "open": "open"}`),
-      ("ui/languages/de.json", `{"open": "offen"}`),
-    ],
-    scene,
-  )
-}
-
-fn on_device(number: Int) -> List<Text> {
-  shown(
-    read_file_bytes("ui/strings.bin") else panic("there's no table"),
-    english_and_german(),
-    number,
-  )
-}
-
-// The name and contents of each file in the folder.
-fn saved_state(folder: Str = "ui") -> List<(Text, List<u8>?)> {
-  io.list_names("./{folder}").map(name => ("{name}", read_file_bytes("{folder}/{name}")))
-}
-
-fn expect_refusal(message: Str, command: Str = "ui") {
-  before = saved_state()
-  expect run_command(command) == CommandResult { exit_code: 1, stderr: "strtab: {message}\n" }
-  expect saved_state() == before
+// Runs a test's commands on a machine that has this product in ui/.
+pub fn with_product(product: Sample, scene: fn()) {
+  scenarios.run(main, autostart: false, () => {
+    product.write()
+    scene()
+  })
 }
 
 test "a build saves the table and the numbers, and prints the report and the check" with scenarios {
-  with_tool(() => {
+  with_product(kettle, () => {
     run = run_command("ui")
     expect run.exit_code == 0 and run.stderr == ""
     expect run.stdout.starts_with("Language  Translated  From fallback\n")
@@ -65,14 +39,21 @@ test "a build saves the table and the numbers, and prints the report and the che
 
 test "the folder can be named in any of the usual ways" with scenarios {
   folder = each("ui/", "ui/.", "./ui", "ui/./", "ui/languages/..")
-  with_tool(() => {
+  with_product(kettle, () => {
     expect run_command(folder).exit_code == 0
     expect on_device(2) == ["open", "offen"]
   })
 }
 
+test "a file in languages/ that the settings don't list is ignored" with scenarios {
+  with_product(Sample { en: `{"go": "Go"}` }, () => {
+    write_file("ui/languages/de.json", `{"open": "offen"}`)
+    expect run_command("ui").exit_code == 0 and on_device(1) == ["Go", "(nothing)"]
+  })
+}
+
 test "a removed message's number stays empty until that message comes back" with scenarios {
-  with_tool(() => {
+  with_product(kettle, () => {
     expect run_command("ui").exit_code == 0
     write_file("ui/languages/de.json", "\{}")
     write_file("ui/languages/en.json", `{"lid": "Lid open"}`)
@@ -89,11 +70,13 @@ test "a removed message's number stays empty until that message comes back" with
 
 test "any key keeps its number, and any text reaches the device" (key: Text, text: Wording)
     with scenarios {
-  with_tool(() => {
-    write_file("ui/strtab.json", settings.replace("16", "{text.size + 1}"))
-    write_file("ui/languages/en.json", json.encode(Map.of_pairs([(copy key, "")])))
-    write_file("ui/languages/de.json", json.encode(Map.of_pairs([(copy key, copy text)])))
+  product = Sample {
+    bank_size: text.size + 1,
+    en: json.encode(Map.of_pairs([(copy key, "")])),
+    de: json.encode(Map.of_pairs([(copy key, copy text)])),
+  }
 
+  with_product(product, () => {
     // The second build reads the key back from the ledger.
     for _ in 0..2 {
       expect run_command("ui").exit_code == 0
@@ -122,7 +105,7 @@ test "a refused build says why, and changes nothing" with scenarios {
       `"open" can't have a number, since 65535 has been given out`,
     ),
   )
-  with_tool(() => {
+  with_product(kettle, () => {
     write_file("ui/{name}", contents)
     expect_refusal(message)
     expect_refusal(message, defines_command)
@@ -130,7 +113,7 @@ test "a refused build says why, and changes nothing" with scenarios {
 }
 
 test "strings that need too many banks are refused, and use up no numbers" with scenarios {
-  with_tool(() => {
+  with_product(kettle, () => {
     expect run_command("ui").exit_code == 0
     write_file("ui/languages/de.json", "\{}")
     write_file(
@@ -145,8 +128,8 @@ test "strings that need too many banks are refused, and use up no numbers" with 
 }
 
 test "a missing ledger or language is never taken for an empty one" with scenarios {
-  with_tool(() => {
-    write_file("new/strtab.json", settings)
+  with_product(kettle, () => {
+    write_file("new/strtab.json", kettle.settings())
     run = run_command("new")
     expect run.exit_code == 1 and run.stderr.starts_with("strtab: numbers.json is missing.")
     write_file("new/numbers.json", "\{}")
@@ -159,7 +142,7 @@ test "a missing ledger or language is never taken for an empty one" with scenari
 }
 
 test "a table that fails the comparison doesn't replace the last good one" with scenarios {
-  with_tool(() => {
+  with_product(kettle, () => {
     expect run_command("ui").exit_code == 0
     write_file("ui/languages/de.json", `{"open": "auf"}`)
     Legacy.write.answer_next(write_old(16, english_and_german(), [
@@ -176,7 +159,7 @@ test "a table that fails the comparison doesn't replace the last good one" with 
 }
 
 test "a table with a stray number doesn't replace the last good one" with scenarios {
-  with_tool(() => {
+  with_product(kettle, () => {
     expect run_command("ui").exit_code == 0
     write_file("ui/languages/de.json", `{"open": "auf"}`)
     Device.numbers_in_use.answer_next([1, 2, 9])
@@ -188,8 +171,8 @@ test "a table with a stray number doesn't replace the last good one" with scenar
   })
 }
 
-test "taking over from the old writer needs all of its numbers, and keeps them" with scenarios {
-  with_tool(() => {
+test "a build over the old writer's table needs all of its numbers, and keeps them" with scenarios {
+  with_product(kettle, () => {
     shipped = [samples.message(20, ["Lid open", none]), samples.message(21, ["Descale", none])]
     write_file("ui/strings.bin", write_old(16, english_and_german(), shipped).bytes)
     write_file("ui/numbers.json", `{"lid": 20}`)
@@ -202,7 +185,7 @@ test "taking over from the old writer needs all of its numbers, and keeps them" 
 }
 
 test "a message that shipped as number 0 keeps it" with scenarios {
-  with_tool(() => {
+  with_product(kettle, () => {
     shipped = [samples.message(0, ["Lid", none])]
     write_file("ui/strings.bin", write_old(16, english_and_german(), shipped).bytes)
     expect_refusal("strings.bin has message 0, which has to be added to numbers.json")
@@ -214,14 +197,14 @@ test "a message that shipped as number 0 keeps it" with scenarios {
 }
 
 test "a file that isn't a table isn't replaced" with scenarios {
-  with_tool(() => {
+  with_product(kettle, () => {
     write_file("ui/strings.bin", "some other firmware image")
     expect_refusal("strings.bin isn't a string table, so it wasn't replaced")
   })
 }
 
 test "a damaged table can't vouch for the ledger" with scenarios {
-  with_tool(() => {
+  with_product(kettle, () => {
     expect run_command("ui").exit_code == 0
     var damaged = read_file_bytes("ui/strings.bin") else panic("there's no table")
     damaged[10] = 1  // The header now counts one message, which hides number 2.
@@ -233,7 +216,7 @@ test "a damaged table can't vouch for the ledger" with scenarios {
 }
 
 test "a file that only starts with a table isn't replaced" with scenarios {
-  with_tool(() => {
+  with_product(kettle, () => {
     expect run_command("ui").exit_code == 0
     first_part = read_file_bytes("ui/strings.bin") else panic("there's no table")
     write_file("ui/strings.bin", concat([first_part, "the rest of a firmware image"]))
@@ -242,7 +225,7 @@ test "a file that only starts with a table isn't replaced" with scenarios {
 }
 
 test "a strings.bin that's a link is refused, so its target can't go stale" with scenarios {
-  with_tool(() => {
+  with_product(kettle, () => {
     expect run_command("ui").exit_code == 0
     io.rename("ui/strings.bin", "ui/firmware.bin")
     file_details.make_symlink("firmware.bin", "ui/strings.bin")
@@ -252,9 +235,9 @@ test "a strings.bin that's a link is refused, so its target can't go stale" with
 }
 
 test "whichever file is a link, it stays one, and its target isn't written over" with scenarios {
-  name = each(settings_name, ledger_name, "strings.bin", "strings.bin.unchecked")
+  name = each("strtab.json", "numbers.json", "strings.bin", "strings.bin.unchecked")
   has_target = each(true, false)
-  with_tool(() => {
+  with_product(kettle, () => {
     build_and_add_a_message()
     link: Path = "ui/{name}"
     if name == "strings.bin.unchecked" { write_file("ui/{name}", "another file") }
@@ -264,7 +247,7 @@ test "whichever file is a link, it stays one, and its target isn't written over"
     last_table = read_file_bytes("ui/strings.bin")
 
     // A link can be read through, but never written through.
-    is_built = name == settings_name and has_target
+    is_built = name == "strtab.json" and has_target
     expect (run_command("ui").exit_code == 0) == is_built
     expect io.stat_no_follow(link)?.kind == :link
     expect read_file_bytes("ui/target") == before
@@ -276,18 +259,12 @@ test "whichever file is a link, it stays one, and its target isn't written over"
   })
 }
 
-// Sets up a product that shipped with go as 1 and stop as 2, and has since swapped stop for erase.
-fn replace_stop_with_erase() {
-  write_file("ui/strtab.json", `{"bank_size": 16, "languages": [{"tag": "en"}]}`)
-  write_file("ui/languages/en.json", `{"go": "Go", "erase": "Erase"}`)
-  write_file("ui/shipped.json", `{"go": 1, "stop": 2}`)
-}
+// A product that shipped with go as 1 and stop as 2, and has since swapped stop for erase.
+const revised = Sample { en: `{"go": "Go", "erase": "Erase"}`, shipped: `{"go": 1, "stop": 2}` }
 
 test "a ledger that has moved or lost a shipped number is refused" with scenarios {
   merged = each(`{"go": 1, "erase": 2}`, `{"go": 1}`)
-  with_tool(() => {
-    replace_stop_with_erase()
-    write_file("ui/numbers.json", merged)
+  with_product(Sample { ..revised, numbers: merged }, () => {
     for command in ["ui", defines_command] {
       expect_refusal(`shipped.json has "stop" as number 2, but numbers.json doesn't`, command)
     }
@@ -296,9 +273,7 @@ test "a ledger that has moved or lost a shipped number is refused" with scenario
 
 test "the ledger may have more keys than shipped.json, which is left as it is" with scenarios {
   recorded = each(`{"go": 1, "stop": 2, "erase": 3}`, `{"stop": 2, "go": 1}`)
-  with_tool(() => {
-    replace_stop_with_erase()
-    write_file("ui/numbers.json", recorded)
+  with_product(Sample { ..revised, numbers: recorded }, () => {
     expect run_command("ui") == CommandResult {
       exit_code: 0,
       stdout: """
@@ -330,7 +305,7 @@ test "the ledger may have more keys than shipped.json, which is left as it is" w
 test "a lost line is named, even if the table shows it or its key would get the same number again"
     with scenarios {
   has_table = each(true, false)
-  with_tool(() => {
+  with_product(kettle, () => {
     expect run_command("ui").exit_code == 0
     io.copy_file("ui/numbers.json", "ui/shipped.json")
     if not has_table { remove_file("ui/strings.bin") }
@@ -342,19 +317,16 @@ test "a lost line is named, even if the table shows it or its key would get the 
 test "shipped.json is refused for whatever numbers.json would be, under its own name"
     with scenarios {
   contents = each(`{"go": 1, "stop": 1}`, `{"go": 1, "go": 1}`, `{"go": 65536}`, "null", "[]", "")
-  with_tool(() => {
-    write_file("ui/numbers.json", contents)
+  with_product(Sample { ..kettle, numbers: contents }, () => {
     as_ledger = run_command("ui").stderr.trim().strip_prefix("strtab: numbers.json: ")
-    replace_stop_with_erase()
-    write_file("ui/numbers.json", `{"go": 1, "stop": 2}`)
-    write_file("ui/shipped.json", contents)
+    Sample { ..revised, numbers: `{"go": 1, "stop": 2}`, shipped: contents }.write()
     expect_refusal("shipped.json: {as_ledger else panic("the ledger wasn't refused")}")
   })
 }
 
 test "a shipped.json that can't be read is never taken for a missing one" with scenarios {
   kind = each("folder", "broken link", "denied")
-  with_tool(() => {
+  with_product(kettle, () => {
     match kind {
       "folder" => io.make_folders("ui/shipped.json")
       "broken link" => file_details.make_symlink("gone.json", "ui/shipped.json")
@@ -370,18 +342,6 @@ test "a shipped.json that can't be read is never taken for a missing one" with s
     expect run.stderr.starts_with("strtab: ui/shipped.json: ")
     expect saved_state() == before
   })
-}
-
-const takeover_command = "--takeover ui"
-
-// Sets up a product that shipped with the old writer's table, and whose files have no slip in them.
-fn prepare_takeover() {
-  messages = [samples.message(1, ["Go", "Los"]), samples.message(2, ["Stop", none])]
-  write_file("ui/strings.bin", write_old(17, english_and_german(), messages).bytes)
-  write_file("ui/strtab.json", settings.replace("16", "17"))
-  write_file("ui/languages/en.json", `{"go": "Go", "stop": "Stop"}`)
-  write_file("ui/languages/de.json", `{"go": "Los"}`)
-  write_file("ui/numbers.json", `{"go": 1, "stop": 2}`)
 }
 
 test "a takeover with a slip in it is refused, with both sides of the difference" with scenarios {
@@ -401,7 +361,7 @@ test "a takeover with a slip in it is refused, with both sides of the difference
       `{"bank_size": 17, "languages": [{"tag": "en"}]}`,
       `the languages are ["en", "de"] in strings.bin, but ["en"] in strtab.json`,
     ),
-    ("strtab.json", settings, "the bank size is 17 in strings.bin, but 16 in strtab.json"),
+    ("strtab.json", kettle.settings(), "the bank size is 17 in strings.bin, but 16 in strtab.json"),
     (
       "strtab.json",
       `{"bank_size": 2, "languages": [{"tag": "en"}]}`,
@@ -420,16 +380,14 @@ test "a takeover with a slip in it is refused, with both sides of the difference
     ),
     ("numbers.json", `{"stop": 2}`, `message 1 in en is "Go" in strings.bin, but would be nothing`),
   )
-  with_tool(() => {
-    prepare_takeover()
+  with_product(old_product(), () => {
     write_file("ui/{name}", contents)
     expect_refusal(message, takeover_command)
   })
 }
 
 test "a takeover with no difference goes on as any other build" with scenarios {
-  with_tool(() => {
-    prepare_takeover()
+  with_product(old_product(), () => {
     run = run_command(takeover_command)
     expect run == CommandResult {
       exit_code: 0,
@@ -458,13 +416,13 @@ test "a takeover with no difference goes on as any other build" with scenarios {
     expect on_device(1) == ["Go", "Los"] and on_device(2) == ["Stop", "Stop"]
 
     taken_over = saved_state()
-    prepare_takeover()
+    old_product().write()
     expect run_command("ui") == run and saved_state() == taken_over
   })
 }
 
 test "a takeover needs a table" with scenarios {
-  with_tool(() => {
+  with_product(kettle, () => {
     expect_refusal("strings.bin is missing, so there's nothing to take over", takeover_command)
     write_file("ui/strings.bin", "some other firmware image")
     expect_refusal("strings.bin isn't a string table, so it wasn't replaced", takeover_command)
@@ -472,8 +430,7 @@ test "a takeover needs a table" with scenarios {
 }
 
 test "a takeover with no difference still needs every shipped number in the ledger" with scenarios {
-  with_tool(() => {
-    prepare_takeover()
+  with_product(old_product(), () => {
     write_file("ui/numbers.json", `{"go": 1}`)
     expect_refusal(
       "strings.bin has message 2, which has to be added to numbers.json",
@@ -489,27 +446,21 @@ test "a takeover with no difference still needs every shipped number in the ledg
 }
 
 test "two builds at once act as if one ran after the other" with scenarios {
-  with_tool(() => check_concurrent("ui", "ui"))
+  with_product(kettle, () => check_concurrent("ui", "ui"))
 }
 
 test "a takeover isn't misled by a build that changes the table meanwhile" with scenarios {
-  with_tool(() => {
-    prepare_takeover()
+  with_product(old_product(), () => {
     write_file("ui/languages/de.json", `{"go": "Start"}`)
     check_concurrent(takeover_command, "ui")
   })
-}
-
-fn build_and_add_a_message() {
-  expect run_command("ui").exit_code == 0
-  write_file("ui/languages/en.json", `{"stop": "Stop", "open": "open"}`)
 }
 
 // The ledger may be ahead of the table, since it's saved first. If it were ever behind, or damaged,
 // the run that finishes the work would be refused.
 test "after a kill, a power cut or a disk error, the table is the old one or the new"
     with scenarios {
-  with_tool(() => {
+  with_product(kettle, () => {
     build_and_add_a_message()
     check_all_or_nothing("ui", ignored_files: ["ui/numbers.json", "ui/strings.bin.unchecked"])
   })
@@ -522,21 +473,26 @@ type SyncCount = Int where 0 <= it <= 6
 type Edits = List<Edit> where it.size <= 6
 type History = List<(Edits, Ending)> where it.size <= 8
 
-fn saved_ledger() -> Map<Text, Int> {
-  json.decode_strict<Map<Text, Int>>(read_file("ui/numbers.json") else panic("there's no ledger"))
-}
+// The model fills in these files.
+const blank = Sample { en: "\{}", de: "\{}", fr: "\{}", de_at: "\{}" }
 
-// What the device shows for each number that could have been given out, and for one more.
-fn whole_table() -> List<List<Text>> {
-  bytes = read_file_bytes("ui/strings.bin") else []
-  List.filled_by(Key.all.size + 1, at => shown(bytes, four_languages(), at + 1))
+// Each number that could have been given out, and one more.
+fn drawn_numbers() -> List<Int> { List.filled_by(Key.all.size + 1, at => at + 1) }
+
+// What the device shows for each of those, which is nothing until there's a table.
+fn shown_for_each() -> List<List<Text>> {
+  if not io.exists("ui/strings.bin") {
+    return drawn_numbers().map(_ => List.filled(4, "(nothing)"))
+  }
+
+  drawn_numbers().map(number => on_device(number, four_languages()))
 }
 
 // Runs one build of the product's files, and compares the ledger and the table with the model.
 fn build_and_compare(edit product: Product, ending: Ending) {
   for (tag, contents) in product.files() { write_file("ui/languages/{tag}.json", contents) }
   last_ledger = product.ledger()
-  last_table = whole_table()
+  last_table = shown_for_each()
   match ending {
     :built => expect run_command("ui").exit_code == 0
     :built_without_last_table => {
@@ -552,7 +508,7 @@ fn build_and_compare(edit product: Product, ending: Ending) {
       product.number_new_messages()
       expect run_command(defines_command)
         == CommandResult { exit_code: 0, stdout: product.header() }
-      expect saved_ledger() == product.ledger() and whole_table() == last_table
+      expect saved_ledger() == product.ledger() and shown_for_each() == last_table
       return
     }
     :disk_fails(syncs) => {
@@ -562,7 +518,7 @@ fn build_and_compare(edit product: Product, ending: Ending) {
       expect exit_code == 0 or exit_code == 2
 
       // A build that failed may have saved nothing, or just the ledger, but never just the table.
-      if exit_code == 2 and whole_table() == last_table {
+      if exit_code == 2 and shown_for_each() == last_table {
         if saved_ledger() != last_ledger { product.number_new_messages() }
         expect saved_ledger() == product.ledger()
         return
@@ -572,19 +528,18 @@ fn build_and_compare(edit product: Product, ending: Ending) {
 
   product.number_new_messages()
   expect saved_ledger() == product.ledger()
-  expect whole_table() == List.filled_by(Key.all.size + 1, at => product.shows(at + 1))
+  expect shown_for_each() == drawn_numbers().map(number => product.shows(number))
 }
 
 fn play(builds: History) {
-  with_tool(() => {
-    write_file("ui/strtab.json", product_settings)
+  with_product(blank, () => {
     var product = Product.new(), shipped = Map<Int, Text>()
     for (edits, ending) in builds {
       for change in edits { product.apply(change) }
       build_and_compare(edit product, ending)
 
       // This doesn't rely on the model or the ledger, but only on what devices have shown.
-      for at, texts in whole_table() {
+      for at, texts in shown_for_each() {
         if texts[0].cut(' ') is (key, some(_)) { expect shipped.get_or_insert(at + 1, key) == key }
       }
     }
@@ -608,36 +563,24 @@ test "a message can be removed, replaced, brought back and moved, however the bu
   ])
 }
 
-const alps = `{"name": "alps", "languages": ["de-AT"], "bank_size": 20, "max_banks": 1}`
-const west = `{"name": "west", "languages": ["fr", "en"]}`
+const alps = SampleEdition { name: "alps", languages: ["de-AT"], bank_size: 20, max_banks: 1 }
+const west = SampleEdition { name: "west", languages: ["fr", "en"] }
 
-fn list_editions(editions: Str) {
-  write_file("ui/strtab.json", with_editions(product_settings.replace("16", "48"), "[{editions}]"))
+const clock = Sample {
+  bank_size: 48,
+  editions: [alps, west],
+  en: `{"jan": "January", "start": "start", "restart": "Restart", "ok": "OK"}`,
+  de: `{"jan": "Januar", "start": "start", "restart": "Neustart"}`,
+  fr: `{"jan": "Janvier", "start": "marche"}`,
+  de_at: `{"jan": "Jaenner"}`,
 }
 
-fn prepare_editions() {
-  list_editions("{alps}, {west}")
-  write_file(
-    "ui/languages/en.json",
-    `{"jan": "January", "start": "start", "restart": "Restart", "ok": "OK"}`,
-  )
-  write_file("ui/languages/de.json", `{"jan": "Januar", "start": "start", "restart": "Neustart"}`)
-  write_file("ui/languages/de-AT.json", `{"jan": "Jaenner"}`)
-  write_file("ui/languages/fr.json", `{"jan": "Janvier", "start": "marche"}`)
-}
-
-// What an edition's device shows in each of `four_languages`.
-fn on_edition(name: Str, number: Int) -> List<Text> {
-  shown(
-    read_file_bytes("ui/strings-{name}.bin") else panic("there's no table"),
-    four_languages(),
-    number,
-  )
+fn list_editions(editions: List<SampleEdition>) {
+  write_file("ui/strtab.json", Sample { ..clock, editions }.settings())
 }
 
 test "each edition gets its own table and report, in a build or a takeover" with scenarios {
-  with_tool(() => {
-    prepare_editions()
+  with_product(clock, () => {
     run = run_command("ui")
     expect run == CommandResult {
       exit_code: 0,
@@ -684,8 +627,10 @@ test "each edition gets its own table and report, in a build or a takeover" with
         """,
     }
 
-    expect [1, 3, 4].map(number => on_edition("alps", number)[3]) == ["Jaenner", "Neustart", "OK"]
-    expect on_edition("west", 1) == ["January", "(nothing)", "Janvier", "(nothing)"]
+    expect [1, 3, 4].map(number => on_device(number, four_languages(), "strings-alps.bin")[3])
+      == ["Jaenner", "Neustart", "OK"]
+    expect on_device(1, four_languages(), "strings-west.bin")
+      == ["January", "(nothing)", "Janvier", "(nothing)"]
     expect io.list_names("ui").filter(name => name.starts_with("strings"))
       == ["strings-alps.bin", "strings-west.bin"]
 
@@ -699,19 +644,19 @@ test "each edition gets its own table and report, in a build or a takeover" with
   })
 }
 
-const full = `{"name": "full", "languages": ["en", "de"]}`
-const mini = `{"name": "mini", "languages": ["de"], "bank_size": 6, "max_banks": 2}`
+const full = SampleEdition { name: "full", languages: ["en", "de"] }
+const mini = SampleEdition { name: "mini", languages: ["de"], bank_size: 6, max_banks: 2 }
 
-fn prepare_pump(editions: Str) {
-  write_file("ui/strtab.json", with_editions(settings.replace("16", "32"), "[{editions}]"))
-  write_file("ui/languages/en.json", `{"go": "Start the pump", "stop": "Stop", "unit": "pieces"}`)
-  write_file("ui/languages/de.json", `{"go": "Lauf", "unit": ""}`)
-  write_file("ui/numbers.json", `{"go": 1, "gone": 2, "stop": 3}`)
+const pump = Sample {
+  bank_size: 32,
+  editions: [full, mini],
+  en: `{"go": "Start the pump", "stop": "Stop", "unit": "pieces"}`,
+  de: `{"go": "Lauf", "unit": ""}`,
+  numbers: `{"go": 1, "gone": 2, "stop": 3}`,
 }
 
 test "an edition's banks may be too small for texts that it doesn't show" with scenarios {
-  with_tool(() => {
-    prepare_pump(mini)
+  with_product(Sample { ..pump, editions: [mini] }, () => {
     expect run_command("ui") == CommandResult {
       exit_code: 0,
       stdout: """
@@ -741,26 +686,26 @@ test "an edition's banks may be too small for texts that it doesn't show" with s
 }
 
 test "the first edition that doesn't fit its device is named" with scenarios {
-  twin = mini.replace("mini", "also")
-  with_tool(() => {
-    prepare_pump("{full}, {mini}, {twin}".replace("2}", "1}"))
-    expect_refusal("edition mini: the strings take 10 bytes, and couldn't be packed into 1 bank")
-    prepare_pump("{full}, {mini}, {twin}")
-    write_file("ui/languages/de.json", `{"go": "Lauf"}`)
-    expect_refusal(`edition mini: "unit" takes 7 bytes in de, and a bank holds 6`)
-  })
+  tight = SampleEdition { ..mini, max_banks: 1 }
+  with_product(
+    Sample { ..pump, editions: [full, tight, SampleEdition { ..tight, name: "also" }] },
+    () => {
+      expect_refusal("edition mini: the strings take 10 bytes, and couldn't be packed into 1 bank")
+      Sample { ..pump, editions: [full, mini, SampleEdition { ..mini, name: "also" }] }.write()
+      write_file("ui/languages/de.json", `{"go": "Lauf"}`)
+      expect_refusal(`edition mini: "unit" takes 7 bytes in de, and a bank holds 6`)
+    },
+  )
 }
 
 test "editions whose names differ only in case are refused" with scenarios {
-  with_tool(() => {
-    prepare_pump("{mini}, {full.replace("full", "MINI")}")
+  with_product(Sample { ..pump, editions: [mini, SampleEdition { ..full, name: "MINI" }] }, () => {
     expect_refusal("strtab.json: edition MINI is listed twice, ignoring case")
   })
 }
 
 test "the ledger needs every number in an edition's last table" with scenarios {
-  with_tool(() => {
-    prepare_pump("{full}, {mini}")
+  with_product(pump, () => {
     shipped = [samples.message(1, ["", "Lauf"]), samples.message(9, ["", "Halt"])]
     languages = english_and_german()
     write_file("ui/strings-mini.bin", Legacy.write(5, languages[1..], languages, shipped).bytes)
@@ -768,9 +713,8 @@ test "the ledger needs every number in an edition's last table" with scenarios {
   })
 }
 
-// Builds both editions, and then changes a text in each.
+// Builds both of the clock's editions, and then changes a text in each.
 fn build_editions_and_reword() {
-  prepare_editions()
   expect run_command("ui").exit_code == 0
   write_file("ui/languages/de-AT.json", `{"jan": "Jan"}`)
   write_file("ui/languages/fr.json", `{"jan": "Janv"}`)
@@ -793,8 +737,7 @@ test "any edition's last table is guarded, and so is a leftover strings.bin" wit
     ("strings-west.bin", defines_command),
     ("strings.bin", defines_command),
   )
-  with_tool(() => {
-    prepare_editions()
+  with_product(clock, () => {
     expect run_command("ui").exit_code == 0
     write_file("ui/{name}", table_with(9))
     expect_refusal("{name} has message 9, which has to be added to numbers.json", command)
@@ -807,8 +750,7 @@ test "any edition's last table is guarded, and so is a leftover strings.bin" wit
 }
 
 test "strings.bin is left as it is, and an unlisted edition's table is ignored" with scenarios {
-  with_tool(() => {
-    prepare_editions()
+  with_product(clock, () => {
     write_file("ui/strings.bin", table_with(1))
     write_file("ui/strings-north.bin", table_with(9))
     write_file("ui/numbers.json", `{"halt": 1}`)
@@ -819,19 +761,19 @@ test "strings.bin is left as it is, and an unlisted edition's table is ignored" 
 }
 
 test "a takeover needs every edition's table, with its own bank size and order" with scenarios {
-  with_tool(() => {
+  with_product(clock, () => {
     build_editions_and_reword()
-    list_editions("{west}, {alps}")
+    list_editions([west, alps])
     expect_refusal(
       `message 1 in fr is "Janvier" in strings-west.bin, but would be "Janv"`,
       takeover_command,
     )
-    list_editions("{west}, {alps.replace("20", "48")}")
+    list_editions([west, SampleEdition { ..alps, bank_size: 48 }])
     expect_refusal(
       "the bank size is 20 in strings-alps.bin, but 48 in strtab.json",
       takeover_command,
     )
-    list_editions(alps + `, {"name": "west", "languages": ["en", "fr"]}`)
+    list_editions([alps, SampleEdition { ..west, languages: ["en", "fr"] }])
     expect_refusal(
       `the languages are ["fr", "en"] in strings-west.bin, but ["en", "fr"] in strtab.json`,
       takeover_command,
@@ -843,8 +785,8 @@ test "a takeover needs every edition's table, with its own bank size and order" 
 
 test "a language that no edition shows is still checked, but needn't fit in a table"
     with scenarios {
-  with_tool(() => {
-    prepare_pump(`{"name": "big", "languages": ["en"], "bank_size": 64, "max_banks": 1}`)
+  big = SampleEdition { name: "big", languages: ["en"], bank_size: 64, max_banks: 1 }
+  with_product(Sample { ..pump, editions: [big] }, () => {
     write_file("ui/languages/de.json", `{"go": "` + "a".repeat(32) + `"}`)
     expect_refusal(`languages/de.json: "go" takes 33 bytes, and a bank holds 32`)
 
@@ -857,7 +799,7 @@ test "a language that no edition shows is still checked, but needn't fit in a ta
 }
 
 test "if the last edition fails the comparison, no edition's table is replaced" with scenarios {
-  with_tool(() => {
+  with_product(clock, () => {
     build_editions_and_reword()
     before = edition_tables()
     Device.numbers_in_use.answer_next([1, 2, 3, 4])
@@ -871,7 +813,7 @@ test "if the last edition fails the comparison, no edition's table is replaced" 
 }
 
 test "if the last edition can't be saved, no edition's table is replaced" with scenarios {
-  with_tool(() => {
+  with_product(clock, () => {
     build_editions_and_reword()
     before = edition_tables()
     file_details.make_symlink("strings-alps.bin", "ui/strings-west.bin.unchecked")
@@ -885,7 +827,7 @@ test "after a kill, a power cut or a disk error, each edition's table is the old
     with scenarios {
   set_time_limit(120s)
   other = each("alps", "west")
-  with_tool(() => {
+  with_product(clock, () => {
     build_editions_and_reword()
     check_all_or_nothing("ui", ignored_files: [
       "ui/strings-{other}.bin",
@@ -898,7 +840,7 @@ test "after a kill, a power cut or a disk error, each edition's table is the old
 test "two builds of editions at once act as if one ran after the other" with scenarios {
   set_time_limit(120s)
   first = each("ui", takeover_command)
-  with_tool(() => {
+  with_product(clock, () => {
     build_editions_and_reword()
     check_concurrent(first, "ui")
   })
@@ -908,21 +850,20 @@ type Choices = List<Choice> where 1 <= it.size <= 3
 
 test "any editions show what a build without editions does" (edits: List<Edit>, choices: Choices)
     with scenarios {
-  var product = Product.new(), listed = List<Text>()
+  var product = Product.new(), editions = List<SampleEdition>()
   for change in edits { product.apply(change) }
   for at, choice in choices {
-    tags = json.encode(positions_in(choice).map(position => copy four_languages()[position].tag))
-    listed.push("\{\"name\": \"e{at}\", \"languages\": {tags}, \"bank_size\": {14 + 2 * at}}")
+    languages = positions_in(choice).map(position => copy four_languages()[position].tag)
+    editions.push(SampleEdition { name: "e{at}", languages, bank_size: 14 + 2 * at })
   }
 
-  with_tool(() => {
-    write_file("ui/strtab.json", product_settings)
+  with_product(blank, () => {
     build_and_compare(edit product, :built)
-    write_file("ui/strtab.json", with_editions(product_settings, "[{listed.join(", ")}]"))
+    write_file("ui/strtab.json", Sample { ..blank, editions }.settings())
     expect run_command("ui").exit_code == 0
-    for before, texts in whole_table() {
+    for before, texts in shown_for_each() {
       for at, choice in choices {
-        for position, text in on_edition("e{at}", before + 1) {
+        for position, text in on_device(before + 1, four_languages(), "strings-e{at}.bin") {
           expect text == if choice.has(position) { texts[position] } else { "(nothing)" }
         }
       }
@@ -930,33 +871,16 @@ test "any editions show what a build without editions does" (edits: List<Edit>, 
   })
 }
 
-const defines_command = "--defines ui"
-
-fn expect_defines(lines: [Text]) {
-  stdout = lines.map(line => "#define {line}\n").join("")
-  expect run_command(defines_command) == CommandResult { exit_code: 0, stdout }
-}
-
-// Sets up a product with just one language.
-fn prepare_english(texts: Str, numbers: Str) {
-  write_file("ui/strtab.json", `{"bank_size": 32, "languages": [{"tag": "en"}]}`)
-  write_file("ui/languages/en.json", texts)
-  write_file("ui/numbers.json", numbers)
-}
-
 test "--defines lists the messages by number, leaves out removed ones, and writes no table"
     with scenarios {
-  with_tool(() => {
-    write_file("ui/strtab.json", settings.replace("16", "32"))
-    write_file(
-      "ui/languages/en.json",
-      `{"ok": "OK", "last": "Last", "door_open": "Door open", "blank": "", "tank": "Tank"}`,
-    )
-    write_file("ui/languages/de.json", `{"door_open": "Tür offen"}`)
-    write_file(
-      "ui/numbers.json",
-      `{"tank": 10, "door_open": 1, "descale": 3, "ok": 7, "last": 65535, "blank": 0}`,
-    )
+  product = Sample {
+    bank_size: 32,
+    en: `{"ok": "OK", "last": "Last", "door_open": "Door open", "blank": "", "tank": "Tank"}`,
+    de: `{"door_open": "Tür offen"}`,
+    numbers: `{"tank": 10, "door_open": 1, "descale": 3, "ok": 7, "last": 65535, "blank": 0}`,
+  }
+
+  with_product(product, () => {
     before = saved_state()
     expect_defines(["MSG_BLANK 0", "MSG_DOOR_OPEN 1", "MSG_OK 7", "MSG_TANK 10", "MSG_LAST 65535"])
     expect saved_state() == before
@@ -965,14 +889,11 @@ test "--defines lists the messages by number, leaves out removed ones, and write
 }
 
 test "--defines prints nothing if there are no messages" with scenarios {
-  with_tool(() => {
-    prepare_english("\{}", `{"gone": 1}`)
-    expect_defines([])
-  })
+  with_product(Sample { en: "\{}", numbers: `{"gone": 1}` }, () => { expect_defines([]) })
 }
 
 test "--defines can't be given with --takeover" with scenarios {
-  with_tool(() => {
+  with_product(kettle, () => {
     before = saved_state()
     run = run_command("--defines --takeover ui")
     expect run.exit_code == 2 and run.stdout == ""
@@ -982,11 +903,12 @@ test "--defines can't be given with --takeover" with scenarios {
 }
 
 test "--defines makes a name of any key" with scenarios {
-  with_tool(() => {
-    prepare_english(
-      `{"menu.Wi-Fi": "x", "tür": "x", "2 cups": "x", "": "x", "日本": "x", "a\n😀b": "x", "ß": "x"}`,
-      `{"menu.Wi-Fi": 1, "tür": 2, "2 cups": 3, "": 4, "日本": 5, "a\n😀b": 6, "ß": 7}`,
-    )
+  product = Sample {
+    en: `{"menu.Wi-Fi": "x", "tür": "x", "2 cups": "x", "": "x", "日本": "x", "a\n😀b": "x", "ß": "x"}`,
+    numbers: `{"menu.Wi-Fi": 1, "tür": 2, "2 cups": 3, "": 4, "日本": 5, "a\n😀b": 6, "ß": 7}`,
+  }
+
+  with_product(product, () => {
     expect_defines([
       "MSG_MENU_WI_FI 1", "MSG_T_R 2", "MSG_2_CUPS 3", "MSG_ 4", "MSG___ 5", "MSG_A__B 6",
       "MSG__ 7",
@@ -998,11 +920,13 @@ test "keys with the same name use up no numbers in --defines, and can still be b
     with scenarios {
   numbers =
     each(`{"ok": 1, "door-open": 2, "Door_open": 3, "OK": 4}`, `{"door-open": 2, "Door_open": 3}`)
-  with_tool(() => {
-    prepare_english(
-      `{"ok": "OK", "OK": "OK", "door-open": "Door open", "Door_open": "open"}`,
-      numbers,
-    )
+  product = Sample {
+    bank_size: 32,
+    en: `{"ok": "OK", "OK": "OK", "door-open": "Door open", "Door_open": "open"}`,
+    numbers,
+  }
+
+  with_product(product, () => {
     expect_refusal(`"door-open" and "Door_open" would both be named MSG_DOOR_OPEN`, defines_command)
     expect run_command("ui") == CommandResult {
       exit_code: 0,
@@ -1031,22 +955,24 @@ test "keys with the same name use up no numbers in --defines, and can still be b
 
 test "--defines prints one list, even if no edition fits or a removed key has the same name"
     with scenarios {
-  editions = `[{"name": "mini", "languages": ["de"], "bank_size": 4}, `
-    + `{"name": "west", "languages": ["en"], "bank_size": 6, "max_banks": 1}]`
-  with_tool(() => {
-    write_file("ui/strtab.json", with_editions(settings.replace("16", "32"), editions))
-    write_file("ui/languages/en.json", `{"go": "Go", "stop": "Stop"}`)
-    write_file("ui/languages/de.json", `{"stop": "Halt"}`)
-    write_file("ui/numbers.json", `{"STOP": 1, "go": 2, "stop": 3}`)
-    expect_defines(["MSG_GO 2", "MSG_STOP 3"])
-  })
+  product = Sample {
+    bank_size: 32,
+    editions: [
+      SampleEdition { name: "mini", languages: ["de"], bank_size: 4 },
+      SampleEdition { name: "west", languages: ["en"], bank_size: 6, max_banks: 1 },
+    ],
+    en: `{"go": "Go", "stop": "Stop"}`,
+    de: `{"stop": "Halt"}`,
+    numbers: `{"STOP": 1, "go": 2, "stop": 3}`,
+  }
+
+  with_product(product, () => { expect_defines(["MSG_GO 2", "MSG_STOP 3"]) })
 }
 
 test "--defines refuses a key that the first language doesn't have" with scenarios {
-  with_tool(() => {
-    write_file("ui/languages/en.json", `{"go": "Go"}`)
-    write_file("ui/languages/de.json", `{"gone": "Weg"}`)
-    write_file("ui/numbers.json", `{"go": 1, "gone": 2}`)
+  product = Sample { en: `{"go": "Go"}`, de: `{"gone": "Weg"}`, numbers: `{"go": 1, "gone": 2}` }
+
+  with_product(product, () => {
     expect_refusal(
       `languages/de.json: "gone" isn't a message, since en doesn't have it`,
       defines_command,
@@ -1056,7 +982,7 @@ test "--defines refuses a key that the first language doesn't have" with scenari
 
 test "a number that --defines has printed stays with its message, whatever is edited next"
     with scenarios {
-  with_tool(() => {
+  with_product(kettle, () => {
     build_and_add_a_message()
     last_table = read_file_bytes("ui/strings.bin")
     expect_defines(["MSG_OPEN 2", "MSG_STOP 3"])
@@ -1069,7 +995,7 @@ test "a number that --defines has printed stays with its message, whatever is ed
 }
 
 test "--defines prints no number that it couldn't record" with scenarios {
-  with_tool(() => {
+  with_product(kettle, () => {
     set_disk_fault(:full)
     run = run_command(defines_command)
     expect run.exit_code == 2 and run.stdout == ""
@@ -1078,7 +1004,7 @@ test "--defines prints no number that it couldn't record" with scenarios {
 
 test "after a kill, a power cut or a disk error, the numbers that --defines printed are kept"
     with scenarios {
-  with_tool(() => {
+  with_product(kettle, () => {
     build_and_add_a_message()
     check_all_or_nothing(defines_command)
   })
@@ -1086,29 +1012,18 @@ test "after a kill, a power cut or a disk error, the numbers that --defines prin
 
 test "--defines and a build at once act as if one ran after the other" with scenarios {
   (first, second) = each((defines_command, "ui"), ("ui", defines_command))
-  with_tool(() => {
+  with_product(kettle, () => {
     build_and_add_a_message()
     check_concurrent(first, second)
   })
 }
 
-// Runs a command, and makes a change after it has read the ledger but before it has read de.json.
-fn run_during(command: Str, change: fn()) -> CommandResult {
-  set_disk_fault(:stalled("ui/languages/de.json"))
-  process = start_command(command)
-  expect process.wait_for_exit(1s) is none
-  change()
-  set_disk_fault(:ok)
-  exit_code = process.wait_for_exit(1m) else panic("the command didn't end")
-  CommandResult { exit_code, stdout: process.stdout(), stderr: process.stderr() }
-}
-
-// Sets up a second product in other/, with the same keys but its own texts and numbers.
-fn prepare_other_product() {
-  write_file("other/strtab.json", settings.replace("16", "32"))
-  write_file("other/numbers.json", `{"lid": 7, "gone": 1}`)
-  write_file("other/languages/en.json", `{"lid": "Hatch open", "open": "ajar"}`)
-  write_file("other/languages/de.json", `{"lid": "Luke auf"}`)
+// A second product, with the kettle's keys but its own texts and numbers.
+const oven = Sample {
+  bank_size: 32,
+  en: `{"lid": "Hatch open", "open": "ajar"}`,
+  de: `{"lid": "Luke auf"}`,
+  numbers: `{"lid": 7, "gone": 1}`,
 }
 
 fn point_current_at(folder: Path) {
@@ -1117,33 +1032,14 @@ fn point_current_at(folder: Path) {
 }
 
 test "a build whose link is pointed at another product leaves that one alone" with scenarios {
-  with_tool(() => {
-    prepare_other_product()
+  with_product(kettle, () => {
+    oven.write("other")
     point_current_at("ui")
     before = saved_state("other")
     run = run_during("current", () => point_current_at("other"))
     expect saved_state("other") == before
     expect run.exit_code == 0 and on_device(2) == ["open", "offen"]
   })
-}
-
-// Runs a command from a fresh start for each of its file operations in turn, and makes a change
-// just before that one.
-fn change_at_each_operation(
-  command: Str,
-  prepare: fn(),
-  change: concurrent fn(),
-  check: fn(CommandResult),
-) {
-  var operation = 1
-  loop {
-    prepare()
-    (run, changed) =
-      sim.pause_at_file_operation(operation, 1m, () => run_command(command), _ => change())
-    if changed is none { return }
-    check(run)
-    operation += 1
-  }
 }
 
 fn swap_products() {
@@ -1154,15 +1050,15 @@ fn swap_products() {
 
 // Sets up ui/ and other/ afresh. With links, each one's de.json leads to a file of its own, and
 // the name that other/ uses is a stale file in ui/.
-fn prepare_two_products(option: Str, has_links: Bool) {
+fn reset_both_folders(option: Str, has_links: Bool) {
   io.remove_tree("ui")
   io.remove_tree("other")
-  prepare_takeover()
+  old_product().write()
   if option != "--takeover" {
     write_file("ui/languages/en.json", `{"go": "Go", "open": "open"}`)
   }
 
-  prepare_other_product()
+  oven.write("other")
   point_current_at("ui")
   if has_links {
     io.rename("ui/languages/de.json", "ui/languages/new.json")
@@ -1178,8 +1074,8 @@ test "whenever its folder is switched, a run keeps to the one where it began" wi
   option = each("", "--takeover", "--defines")
   is_moved = each(false, true)
   has_links = each(false, true)
-  with_tool(() => {
-    prepare_two_products(option, has_links)
+  with_product(kettle, () => {
+    reset_both_folders(option, has_links)
     (ours, theirs) = (saved_state(), saved_state("other"))
     our_run = run_command("{option} ui")
     their_run = run_command("{option} other")
@@ -1189,7 +1085,7 @@ test "whenever its folder is switched, a run keeps to the one where it began" wi
     var has_begun = false
     change_at_each_operation(
       "{option} current",
-      () => prepare_two_products(option, has_links),
+      () => reset_both_folders(option, has_links),
       () => if is_moved { swap_products() } else { point_current_at("other") },
       run => {
         if is_moved { swap_products() }
@@ -1222,15 +1118,16 @@ const changed_ledger_refusal = CommandResult {
   stderr: "strtab: numbers.json has changed or gone since it was read, so run again\n",
 }
 
-fn prepare_new_message() {
-  write_file("ui/numbers.json", unpulled)
-  write_file("ui/languages/en.json", `{"lid": "Lid open", "open": "open", "stop": "Stop"}`)
+const with_new_message = Sample {
+  ..kettle,
+  en: `{"lid": "Lid open", "open": "open", "stop": "Stop"}`,
+  numbers: unpulled,
 }
 
 test "with no new message, a run leaves a pull alone, and goes on with the numbers that it read"
     with scenarios {
   command = each("ui", takeover_command, defines_command)
-  with_tool(() => {
+  with_product(kettle, () => {
     expect run_command("ui").exit_code == 0
     undisturbed = run_command(command)
     expect run_during(command, () => write_file("ui/numbers.json", pulled)) == undisturbed
@@ -1242,9 +1139,9 @@ test "with no new message, a run leaves a pull alone, and goes on with the numbe
 test "with a new message, a run is refused if the ledger has changed or gone" with scenarios {
   command = each("ui", defines_command)
   change = each("pulled", "renumbered", "removed", "linked")
-  with_tool(() => {
+  with_product(kettle, () => {
     expect run_command("ui").exit_code == 0
-    prepare_new_message()
+    with_new_message.write()
     var changed = saved_state()
     run = run_during(command, () => {
       match change {
@@ -1266,25 +1163,21 @@ test "with a new message, a run is refused if the ledger has changed or gone" wi
 }
 
 test "running again after a pull gives the new message a number of its own" with scenarios {
-  with_tool(() => {
-    prepare_new_message()
+  with_product(with_new_message, () => {
     expect run_during("ui", () => write_file("ui/numbers.json", pulled)) == changed_ledger_refusal
     expect_defines(["MSG_LID 1", "MSG_OPEN 2", "MSG_STOP 4"])
     expect saved_ledger().get("pulled") == 3
   })
 }
 
-// The ticket's cases 7 and 8.
 test "the ledger is only written once a message is new" with scenarios {
   numbers = `{"stop":3,   "gone":5, "go":1}`
-  with_tool(() => {
+  product = Sample { en: `{"go": "Go", "stop": "Stop"}`, de: `{"stop": "Halt"}`, numbers }
+  with_product(product, () => {
     write_file(
       "ui/strtab.json",
       `{"bank_size": 32, "languages": [{"tag": "en"}, {"tag": "de", "fallback": "en"}]}`,
     )
-    write_file("ui/languages/en.json", `{"go": "Go", "stop": "Stop"}`)
-    write_file("ui/languages/de.json", `{"stop": "Halt"}`)
-    write_file("ui/numbers.json", numbers)
     expect run_command("ui") == CommandResult {
       exit_code: 0,
       stdout: """
@@ -1321,13 +1214,13 @@ type PullEnding = was_read | refused | lost | came_after
 
 test "whenever a pull comes, its lines are kept, unless it's at the last instant" with scenarios {
   command = each("ui", defines_command)
-  with_tool(() => {
+  with_product(kettle, () => {
     var endings = List<PullEnding>()
     change_at_each_operation(
       command,
       () => {
         remove_file("ui/strings.bin")
-        prepare_new_message()
+        with_new_message.write()
       },
       () => io.save("ui/numbers.json", pulled),
       run => {
@@ -1360,16 +1253,15 @@ const half_pair = "has half of a surrogate pair"
 
 test "half a surrogate pair in a ledger is refused by every kind of run" with scenarios {
   command = each("ui", takeover_command, defines_command)
-  with_tool(() => {
-    prepare_english(`{"go": "Go"}`, `{"go": 1}`)
+  with_product(Sample { en: `{"go": "Go"}`, numbers: `{"go": 1}` }, () => {
     expect run_command("ui").exit_code == 0
     write_file("ui/numbers.json", `{"go": 1, "t\udcfcr": 2}`)
     expect_refusal("numbers.json: {half_pair}", command)
 
-    prepare_english(`{"go": "Go", "stop": "Stop"}`, `{"go": 1, "cup\ud83d": 2}`)
+    Sample { en: `{"go": "Go", "stop": "Stop"}`, numbers: `{"go": 1, "cup\ud83d": 2}` }.write()
     expect_refusal("numbers.json: {half_pair}", command)
 
-    prepare_english(`{"go": "Go"}`, `{"go": 1, "t\ufffdr": 2}`)
+    Sample { en: `{"go": "Go"}`, numbers: `{"go": 1, "t\ufffdr": 2}` }.write()
     write_file("ui/shipped.json", `{"go": 1, "t\udce4r": 2}`)
     expect_refusal("shipped.json: {half_pair}", command)
   })
@@ -1377,9 +1269,8 @@ test "half a surrogate pair in a ledger is refused by every kind of run" with sc
 
 test "a ledger may have a whole pair, a real U+FFFD, and a backslash before a u" with scenarios {
   numbers = `{"t\ufffdr": 2, "a\ud83d\ude00b": 4, "c\\udcfc": 9}`
-  with_tool(() => {
-    prepare_english(`{"a😀b": "x", "t�r": "y", "c\\udcfc": "z"}`, numbers)
-    write_file("ui/shipped.json", numbers)
+  en = `{"a😀b": "x", "t�r": "y", "c\\udcfc": "z"}`
+  with_product(Sample { en, numbers, shipped: numbers }, () => {
     expect_defines(["MSG_T_R 2", "MSG_A_B 4", "MSG_C_UDCFC 9"])
     expect read_file("ui/numbers.json") == numbers
   })
@@ -1391,7 +1282,7 @@ test "a fallback of null is refused, for any language" with scenarios {
     (`{"tag": "en", "fallback": null}`, 0),
   )
   command = each("ui", takeover_command, defines_command)
-  with_tool(() => {
+  with_product(kettle, () => {
     write_file("ui/strtab.json", `{"bank_size": 32, "languages": [` + languages + `]}`)
     expect_refusal(`strtab.json: "languages[` + "{at}" + `].fallback": is null`, command)
   })
