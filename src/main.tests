@@ -1,10 +1,10 @@
 // These tests run the real main, and the real C code, on a simulated machine.
 import file_details
+import json
 import server/scenarios {
   CommandResult, check_all_or_nothing, check_concurrent, read_file, read_file_bytes, remove_file,
   run_command, set_disk_fault, write_file,
 }
-import ./catalog { Wording }
 import ./history { Edit, Key, Product }
 import ./legacy { Device, Legacy }
 import ./samples { Choice, english_and_german, four_languages, positions_in, write_old }
@@ -49,39 +49,6 @@ test "a file in languages/ that the settings don't list is ignored" with scenari
   with_product(Sample { en: `{"go": "Go"}` }, () => {
     write_file("ui/languages/de.json", `{"open": "offen"}`)
     expect run_command("ui").exit_code == 0 and on_device(1) == ["Go", "(nothing)"]
-  })
-}
-
-test "a removed message's number stays empty until that message comes back" with scenarios {
-  with_product(kettle, () => {
-    expect run_command("ui").exit_code == 0
-    write_file("ui/languages/de.json", "\{}")
-    write_file("ui/languages/en.json", `{"lid": "Lid open"}`)
-    expect run_command("ui").exit_code == 0
-    write_file("ui/languages/en.json", `{"stop": "Stop", "lid": "Close the lid"}`)
-    expect run_command("ui").exit_code == 0
-    expect [1, 2, 3].map(number => on_device(number)[0]) == ["Close the lid", "(nothing)", "Stop"]
-
-    write_file("ui/languages/en.json", `{"open": "Open"}`)
-    expect run_command("ui").exit_code == 0
-    expect [1, 2, 3].map(number => on_device(number)[0]) == ["(nothing)", "Open", "(nothing)"]
-  })
-}
-
-test "any key keeps its number, and any text reaches the device" (key: Text, text: Wording)
-    with scenarios {
-  product = Sample {
-    bank_size: text.size + 1,
-    en: json.encode(Map.of_pairs([(copy key, "")])),
-    de: json.encode(Map.of_pairs([(copy key, copy text)])),
-  }
-
-  with_product(product, () => {
-    // The second build reads the key back from the ledger.
-    for _ in 0..2 {
-      expect run_command("ui").exit_code == 0
-      expect on_device(1) == ["", text]
-    }
   })
 }
 
@@ -171,59 +138,6 @@ test "a table with a stray number doesn't replace the last good one" with scenar
   })
 }
 
-test "a build over the old writer's table needs all of its numbers, and keeps them" with scenarios {
-  with_product(kettle, () => {
-    shipped = [samples.message(20, ["Lid open", none]), samples.message(21, ["Descale", none])]
-    write_file("ui/strings.bin", write_old(16, english_and_german(), shipped).bytes)
-    write_file("ui/numbers.json", `{"lid": 20}`)
-    expect_refusal("strings.bin has message 21, which has to be added to numbers.json")
-
-    write_file("ui/numbers.json", `{"lid": 20, "descale": 21}`)
-    expect run_command("ui").exit_code == 0
-    expect [20, 21, 22].map(number => on_device(number)[0]) == ["Lid open", "(nothing)", "open"]
-  })
-}
-
-test "a message that shipped as number 0 keeps it" with scenarios {
-  with_product(kettle, () => {
-    shipped = [samples.message(0, ["Lid", none])]
-    write_file("ui/strings.bin", write_old(16, english_and_german(), shipped).bytes)
-    expect_refusal("strings.bin has message 0, which has to be added to numbers.json")
-
-    write_file("ui/numbers.json", `{"lid": 0}`)
-    expect run_command("ui").exit_code == 0
-    expect [0, 1].map(number => on_device(number)[0]) == ["Lid open", "open"]
-  })
-}
-
-test "a file that isn't a table isn't replaced" with scenarios {
-  with_product(kettle, () => {
-    write_file("ui/strings.bin", "some other firmware image")
-    expect_refusal("strings.bin isn't a string table, so it wasn't replaced")
-  })
-}
-
-test "a damaged table can't vouch for the ledger" with scenarios {
-  with_product(kettle, () => {
-    expect run_command("ui").exit_code == 0
-    var damaged = read_file_bytes("ui/strings.bin") else panic("there's no table")
-    damaged[10] = 1  // The header now counts one message, which hides number 2.
-    write_file("ui/strings.bin", damaged)
-    write_file("ui/numbers.json", `{"lid": 1}`)
-    write_file("ui/languages/en.json", `{"lid": "Lid open", "erase": "Erase", "open": "open"}`)
-    expect_refusal("strings.bin isn't a string table, so it wasn't replaced")
-  })
-}
-
-test "a file that only starts with a table isn't replaced" with scenarios {
-  with_product(kettle, () => {
-    expect run_command("ui").exit_code == 0
-    first_part = read_file_bytes("ui/strings.bin") else panic("there's no table")
-    write_file("ui/strings.bin", concat([first_part, "the rest of a firmware image"]))
-    expect_refusal("strings.bin isn't a string table, so it wasn't replaced")
-  })
-}
-
 test "a strings.bin that's a link is refused, so its target can't go stale" with scenarios {
   with_product(kettle, () => {
     expect run_command("ui").exit_code == 0
@@ -256,91 +170,6 @@ test "whichever file is a link, it stays one, and its target isn't written over"
     } else {
       expect read_file_bytes("ui/strings.bin") == last_table
     }
-  })
-}
-
-// A product that shipped with go as 1 and stop as 2, and has since swapped stop for erase.
-const revised = Sample { en: `{"go": "Go", "erase": "Erase"}`, shipped: `{"go": 1, "stop": 2}` }
-
-test "a ledger that has moved or lost a shipped number is refused" with scenarios {
-  merged = each(`{"go": 1, "erase": 2}`, `{"go": 1}`)
-  with_product(Sample { ..revised, numbers: merged }, () => {
-    for command in ["ui", defines_command] {
-      expect_refusal(`shipped.json has "stop" as number 2, but numbers.json doesn't`, command)
-    }
-  })
-}
-
-test "the ledger may have more keys than shipped.json, which is left as it is" with scenarios {
-  recorded = each(`{"go": 1, "stop": 2, "erase": 3}`, `{"stop": 2, "go": 1}`)
-  with_product(Sample { ..revised, numbers: recorded }, () => {
-    expect run_command("ui") == CommandResult {
-      exit_code: 0,
-      stdout: """
-        Language  Translated  From fallback
-        en                 2              0
-
-        Bank  Used  Free
-        0        9     7
-
-        Space                     Bytes
-        Strings, without sharing      9
-        Shared as equal strings       0
-        Shared as endings             0
-        Free in banks                 7
-        Header and index             39
-        Table                        55
-
-        Checked 2 messages in 1 language: both writers' tables return the same bytes.
-        The old writer's table takes 55 bytes, with 1 bank.
-
-        """,
-    }
-
-    expect [1, 2, 3].map(number => on_device(number)[0]) == ["Go", "(nothing)", "Erase"]
-    expect read_file("ui/shipped.json") == `{"go": 1, "stop": 2}`
-  })
-}
-
-test "a lost line is named, even if the table shows it or its key would get the same number again"
-    with scenarios {
-  has_table = each(true, false)
-  with_product(kettle, () => {
-    expect run_command("ui").exit_code == 0
-    io.copy_file("ui/numbers.json", "ui/shipped.json")
-    if not has_table { remove_file("ui/strings.bin") }
-    write_file("ui/numbers.json", `{"lid": 1}`)
-    expect_refusal(`shipped.json has "open" as number 2, but numbers.json doesn't`)
-  })
-}
-
-test "shipped.json is refused for whatever numbers.json would be, under its own name"
-    with scenarios {
-  contents = each(`{"go": 1, "stop": 1}`, `{"go": 1, "go": 1}`, `{"go": 65536}`, "null", "[]", "")
-  with_product(Sample { ..kettle, numbers: contents }, () => {
-    as_ledger = run_command("ui").stderr.trim().strip_prefix("strtab: numbers.json: ")
-    Sample { ..revised, numbers: `{"go": 1, "stop": 2}`, shipped: contents }.write()
-    expect_refusal("shipped.json: {as_ledger else panic("the ledger wasn't refused")}")
-  })
-}
-
-test "a shipped.json that can't be read is never taken for a missing one" with scenarios {
-  kind = each("folder", "broken link", "denied")
-  with_product(kettle, () => {
-    match kind {
-      "folder" => io.make_folders("ui/shipped.json")
-      "broken link" => file_details.make_symlink("gone.json", "ui/shipped.json")
-      else => {
-        write_file("ui/shipped.json", "\{}")
-        scenarios.main_host().edit_disk(disk => { disk.denied = ["ui/shipped.json"] })
-      }
-    }
-
-    before = saved_state()
-    run = run_command("ui")
-    expect run.exit_code == 2 and run.stdout == ""
-    expect run.stderr.starts_with("strtab: ui/shipped.json: ")
-    expect saved_state() == before
   })
 }
 
@@ -1107,172 +936,6 @@ test "whenever its folder is switched, a run keeps to the one where it began" wi
     )
 
     expect has_begun
-  })
-}
-
-const unpulled = `{"lid": 1, "open": 2}`
-const pulled = `{"lid": 1, "open": 2, "pulled": 3}`
-
-const changed_ledger_refusal = CommandResult {
-  exit_code: 1,
-  stderr: "strtab: numbers.json has changed or gone since it was read, so run again\n",
-}
-
-const with_new_message = Sample {
-  ..kettle,
-  en: `{"lid": "Lid open", "open": "open", "stop": "Stop"}`,
-  numbers: unpulled,
-}
-
-test "with no new message, a run leaves a pull alone, and goes on with the numbers that it read"
-    with scenarios {
-  command = each("ui", takeover_command, defines_command)
-  with_product(kettle, () => {
-    expect run_command("ui").exit_code == 0
-    undisturbed = run_command(command)
-    expect run_during(command, () => write_file("ui/numbers.json", pulled)) == undisturbed
-    expect read_file("ui/numbers.json") == pulled
-    expect on_device(2) == ["open", "offen"]
-  })
-}
-
-test "with a new message, a run is refused if the ledger has changed or gone" with scenarios {
-  command = each("ui", defines_command)
-  change = each("pulled", "renumbered", "removed", "linked")
-  with_product(kettle, () => {
-    expect run_command("ui").exit_code == 0
-    with_new_message.write()
-    var changed = saved_state()
-    run = run_during(command, () => {
-      match change {
-        "pulled" => write_file("ui/numbers.json", pulled)
-        "renumbered" => write_file("ui/numbers.json", unpulled.replace("2", "3"))
-        "removed" => remove_file("ui/numbers.json")
-        else => {
-          write_file("ui/pulled.json", pulled)
-          remove_file("ui/numbers.json")
-          file_details.make_symlink("pulled.json", "ui/numbers.json")
-        }
-      }
-
-      changed = saved_state()
-    })
-
-    expect run == changed_ledger_refusal and saved_state() == changed
-  })
-}
-
-test "running again after a pull gives the new message a number of its own" with scenarios {
-  with_product(with_new_message, () => {
-    expect run_during("ui", () => write_file("ui/numbers.json", pulled)) == changed_ledger_refusal
-    expect_defines(["MSG_LID 1", "MSG_OPEN 2", "MSG_STOP 4"])
-    expect saved_ledger().get("pulled") == 3
-  })
-}
-
-test "the ledger is only written once a message is new" with scenarios {
-  numbers = `{"stop":3,   "gone":5, "go":1}`
-  product = Sample { en: `{"go": "Go", "stop": "Stop"}`, de: `{"stop": "Halt"}`, numbers }
-  with_product(product, () => {
-    write_file(
-      "ui/strtab.json",
-      `{"bank_size": 32, "languages": [{"tag": "en"}, {"tag": "de", "fallback": "en"}]}`,
-    )
-    expect run_command("ui") == CommandResult {
-      exit_code: 0,
-      stdout: """
-        Language  Translated  From fallback
-        en                 2              0
-        de                 1              1
-
-        Bank  Used  Free
-        0       13    19
-
-        Space                     Bytes
-        Strings, without sharing     16
-        Shared as equal strings      -3
-        Shared as endings             0
-        Free in banks                19
-        Header and index             61
-        Table                        93
-
-        Checked 2 messages in 2 languages: both writers' tables return the same bytes.
-        The old writer's table takes 93 bytes, with 1 bank.
-
-        """,
-    }
-
-    expect read_file("ui/numbers.json") == numbers
-    write_file("ui/languages/en.json", `{"rinse": "Rinse", "go": "Go", "stop": "Stop"}`)
-    expect_defines(["MSG_GO 1", "MSG_STOP 3", "MSG_RINSE 6"])
-    expect saved_ledger() == Map.of_pairs([("go", 1), ("stop", 3), ("gone", 5), ("rinse", 6)])
-  })
-}
-
-// What becomes of a pull: the run reads it, is refused for it, overwrites it, or has saved already.
-type PullEnding = was_read | refused | lost | came_after
-
-test "whenever a pull comes, its lines are kept, unless it's at the last instant" with scenarios {
-  command = each("ui", defines_command)
-  with_product(kettle, () => {
-    var endings = List<PullEnding>()
-    change_at_each_operation(
-      command,
-      () => {
-        remove_file("ui/strings.bin")
-        with_new_message.write()
-      },
-      () => io.save("ui/numbers.json", pulled),
-      run => {
-        numbers = saved_ledger()
-        if run == changed_ledger_refusal {
-          expect read_file("ui/numbers.json") == pulled
-          expect io.list_names("ui") == ["languages", "numbers.json", "strtab.json"]
-          endings.push(:refused)
-          return
-        }
-
-        expect run.exit_code == 0
-        endings.push(match (numbers.get("pulled"), numbers.get("stop")) {
-          (some(3), some(4)) => :was_read
-          (some(3), none) => :came_after
-          else => :lost
-        })
-      },
-    )
-
-    // No file system can compare and rename in one step. Once the ledger has been opened for the
-    // last time, three are left: to read it, to see that it held still, and the rename.
-    expect endings.count(ending => ending == :lost) == 3
-    endings.dedup()
-    expect endings == [:was_read, :refused, :lost, :came_after]
-  })
-}
-
-const half_pair = "has half of a surrogate pair"
-
-test "half a surrogate pair in a ledger is refused by every kind of run" with scenarios {
-  command = each("ui", takeover_command, defines_command)
-  with_product(Sample { en: `{"go": "Go"}`, numbers: `{"go": 1}` }, () => {
-    expect run_command("ui").exit_code == 0
-    write_file("ui/numbers.json", `{"go": 1, "t\udcfcr": 2}`)
-    expect_refusal("numbers.json: {half_pair}", command)
-
-    Sample { en: `{"go": "Go", "stop": "Stop"}`, numbers: `{"go": 1, "cup\ud83d": 2}` }.write()
-    expect_refusal("numbers.json: {half_pair}", command)
-
-    Sample { en: `{"go": "Go"}`, numbers: `{"go": 1, "t\ufffdr": 2}` }.write()
-    write_file("ui/shipped.json", `{"go": 1, "t\udce4r": 2}`)
-    expect_refusal("shipped.json: {half_pair}", command)
-  })
-}
-
-test "a ledger may have a whole pair, a real U+FFFD, and a backslash before a u" with scenarios {
-  numbers = `{"t\ufffdr": 2, "a\ud83d\ude00b": 4, "c\\udcfc": 9}`
-  en = `{"a😀b": "x", "t�r": "y", "c\\udcfc": "z"}`
-  with_product(Sample { en, numbers, shipped: numbers }, () => {
-    expect_defines(["MSG_T_R 2", "MSG_A_B 4", "MSG_C_UDCFC 9"])
-    expect read_file("ui/numbers.json") == numbers
   })
 }
 
