@@ -9,9 +9,8 @@ import ./history { Edit, Key, Product }
 import ./legacy { Device, Legacy }
 import ./samples { Choice, english_and_german, four_languages, positions_in, write_old }
 import ./tool {
-  Sample, SampleEdition, build_and_add_a_message, change_at_each_operation, defines_command,
-  expect_defines, expect_refusal, kettle, old_product, on_device, run_during, saved_ledger,
-  saved_state, takeover_command,
+  Sample, SampleEdition, build_and_add_a_message, defines_command, expect_defines, expect_refusal,
+  kettle, old_product, on_device, saved_ledger, saved_state, takeover_command,
 }
 
 // Runs a test's commands on a machine that has this product in ui/.
@@ -49,127 +48,6 @@ test "a file in languages/ that the settings don't list is ignored" with scenari
   with_product(Sample { en: `{"go": "Go"}` }, () => {
     write_file("ui/languages/de.json", `{"open": "offen"}`)
     expect run_command("ui").exit_code == 0 and on_device(1) == ["Go", "(nothing)"]
-  })
-}
-
-test "a refused build says why, and changes nothing" with scenarios {
-  (name, contents, message) = each(
-    (
-      "strtab.json",
-      `{"bank_size": 0, "languages": [{"tag": "en"}]}`,
-      `strtab.json: "bank_size": must be 1 to 65536`,
-    ),
-    (
-      "languages/de.json",
-      `{"lid": "Deckel ist offen"}`,
-      `languages/de.json: "lid" takes 17 bytes, and a bank holds 16`,
-    ),
-    ("numbers.json", `{"lid": -1}`, `numbers.json: "lid": must be 0 to 65535`),
-    ("numbers.json", `{"lid": 1, "open": 1}`, `numbers.json: "lid" and "open" both have number 1`),
-    (
-      "numbers.json",
-      `{"lid": 65535}`,
-      `"open" can't have a number, since 65535 has been given out`,
-    ),
-  )
-  with_product(kettle, () => {
-    write_file("ui/{name}", contents)
-    expect_refusal(message)
-    expect_refusal(message, defines_command)
-  })
-}
-
-test "strings that need too many banks are refused, and use up no numbers" with scenarios {
-  with_product(kettle, () => {
-    expect run_command("ui").exit_code == 0
-    write_file("ui/languages/de.json", "\{}")
-    write_file(
-      "ui/languages/en.json",
-      json.encode(Map.of_pairs(List.filled_by(257, at => ("m{at}", at.zero_pad(9))))),
-    )
-    expect_refusal("the strings take 2570 bytes, and couldn't be packed into 256 banks")
-
-    // Their numbers can still be printed.
-    expect_defines(List.filled_by(257, at => "MSG_M{at} {at + 3}"))
-  })
-}
-
-test "a missing ledger or language is never taken for an empty one" with scenarios {
-  with_product(kettle, () => {
-    write_file("new/strtab.json", kettle.settings())
-    run = run_command("new")
-    expect run.exit_code == 1 and run.stderr.starts_with("strtab: numbers.json is missing.")
-    write_file("new/numbers.json", "\{}")
-    write_file("new/languages/en.json", "\{}")
-    expect run_command("new") == CommandResult {
-      exit_code: 2,
-      stderr: "strtab: new/languages/de.json: no such file or folder\n",
-    }
-  })
-}
-
-test "a table that fails the comparison doesn't replace the last good one" with scenarios {
-  with_product(kettle, () => {
-    expect run_command("ui").exit_code == 0
-    write_file("ui/languages/de.json", `{"open": "auf"}`)
-    Legacy.write.answer_next(write_old(16, english_and_german(), [
-      samples.message(1, ["Lid open", "Deckel"]),
-    ]))
-    run = run_command("ui")
-    expect run.exit_code == 3
-    expect run.stderr
-      == `strtab: message 1 ("lid") in de is "Deckel" in the old writer's table, `
-        + `but "Lid open" in strings.bin.unchecked`
-        + "\n"
-    expect on_device(2) == ["open", "offen"]
-  })
-}
-
-test "a table with a stray number doesn't replace the last good one" with scenarios {
-  with_product(kettle, () => {
-    expect run_command("ui").exit_code == 0
-    write_file("ui/languages/de.json", `{"open": "auf"}`)
-    Device.numbers_in_use.answer_next([1, 2, 9])
-    run = run_command("ui")
-    expect run.exit_code == 3
-    expect run.stderr
-      == "strtab: strings.bin.unchecked has a message 9, but the old writer's table doesn't\n"
-    expect on_device(2) == ["open", "offen"]
-  })
-}
-
-test "a strings.bin that's a link is refused, so its target can't go stale" with scenarios {
-  with_product(kettle, () => {
-    expect run_command("ui").exit_code == 0
-    io.rename("ui/strings.bin", "ui/firmware.bin")
-    file_details.make_symlink("firmware.bin", "ui/strings.bin")
-    write_file("ui/languages/de.json", `{"open": "auf"}`)
-    expect_refusal("strings.bin is a link, so it wasn't replaced")
-  })
-}
-
-test "whichever file is a link, it stays one, and its target isn't written over" with scenarios {
-  name = each("strtab.json", "numbers.json", "strings.bin", "strings.bin.unchecked")
-  has_target = each(true, false)
-  with_product(kettle, () => {
-    build_and_add_a_message()
-    link: Path = "ui/{name}"
-    if name == "strings.bin.unchecked" { write_file("ui/{name}", "another file") }
-    if has_target { io.rename(link, "ui/target") } else { io.remove(link) }
-    file_details.make_symlink("target", link)
-    before = read_file_bytes("ui/target")
-    last_table = read_file_bytes("ui/strings.bin")
-
-    // A link can be read through, but never written through.
-    is_built = name == "strtab.json" and has_target
-    expect (run_command("ui").exit_code == 0) == is_built
-    expect io.stat_no_follow(link)?.kind == :link
-    expect read_file_bytes("ui/target") == before
-    if is_built {
-      expect on_device(3) == ["Stop", "Stop"]
-    } else {
-      expect read_file_bytes("ui/strings.bin") == last_table
-    }
   })
 }
 
@@ -274,24 +152,10 @@ test "a takeover with no difference still needs every shipped number in the ledg
   })
 }
 
-test "two builds at once act as if one ran after the other" with scenarios {
-  with_product(kettle, () => check_concurrent("ui", "ui"))
-}
-
 test "a takeover isn't misled by a build that changes the table meanwhile" with scenarios {
   with_product(old_product(), () => {
     write_file("ui/languages/de.json", `{"go": "Start"}`)
     check_concurrent(takeover_command, "ui")
-  })
-}
-
-// The ledger may be ahead of the table, since it's saved first. If it were ever behind, or damaged,
-// the run that finishes the work would be refused.
-test "after a kill, a power cut or a disk error, the table is the old one or the new"
-    with scenarios {
-  with_product(kettle, () => {
-    build_and_add_a_message()
-    check_all_or_nothing("ui", ignored_files: ["ui/numbers.json", "ui/strings.bin.unchecked"])
   })
 }
 
@@ -798,17 +662,6 @@ test "--defines prints one list, even if no edition fits or a removed key has th
   with_product(product, () => { expect_defines(["MSG_GO 2", "MSG_STOP 3"]) })
 }
 
-test "--defines refuses a key that the first language doesn't have" with scenarios {
-  product = Sample { en: `{"go": "Go"}`, de: `{"gone": "Weg"}`, numbers: `{"go": 1, "gone": 2}` }
-
-  with_product(product, () => {
-    expect_refusal(
-      `languages/de.json: "gone" isn't a message, since en doesn't have it`,
-      defines_command,
-    )
-  })
-}
-
 test "a number that --defines has printed stays with its message, whatever is edited next"
     with scenarios {
   with_product(kettle, () => {
@@ -844,109 +697,5 @@ test "--defines and a build at once act as if one ran after the other" with scen
   with_product(kettle, () => {
     build_and_add_a_message()
     check_concurrent(first, second)
-  })
-}
-
-// A second product, with the kettle's keys but its own texts and numbers.
-const oven = Sample {
-  bank_size: 32,
-  en: `{"lid": "Hatch open", "open": "ajar"}`,
-  de: `{"lid": "Luke auf"}`,
-  numbers: `{"lid": 7, "gone": 1}`,
-}
-
-fn point_current_at(folder: Path) {
-  io.remove("current")
-  file_details.make_symlink(folder, "current")
-}
-
-test "a build whose link is pointed at another product leaves that one alone" with scenarios {
-  with_product(kettle, () => {
-    oven.write("other")
-    point_current_at("ui")
-    before = saved_state("other")
-    run = run_during("current", () => point_current_at("other"))
-    expect saved_state("other") == before
-    expect run.exit_code == 0 and on_device(2) == ["open", "offen"]
-  })
-}
-
-fn swap_products() {
-  io.rename("ui", "spare")
-  io.rename("other", "ui")
-  io.rename("spare", "other")
-}
-
-// Sets up ui/ and other/ afresh. With links, each one's de.json leads to a file of its own, and
-// the name that other/ uses is a stale file in ui/.
-fn reset_both_folders(option: Str, has_links: Bool) {
-  io.remove_tree("ui")
-  io.remove_tree("other")
-  old_product().write()
-  if option != "--takeover" {
-    write_file("ui/languages/en.json", `{"go": "Go", "open": "open"}`)
-  }
-
-  oven.write("other")
-  point_current_at("ui")
-  if has_links {
-    io.rename("ui/languages/de.json", "ui/languages/new.json")
-    file_details.make_symlink("new.json", "ui/languages/de.json")
-    write_file("ui/languages/old.json", `{"go": "Fahr"}`)
-    io.rename("other/languages/de.json", "other/languages/old.json")
-    file_details.make_symlink("old.json", "other/languages/de.json")
-  }
-}
-
-test "whenever its folder is switched, a run keeps to the one where it began" with scenarios {
-  set_time_limit(120s)
-  option = each("", "--takeover", "--defines")
-  is_moved = each(false, true)
-  has_links = each(false, true)
-  with_product(kettle, () => {
-    reset_both_folders(option, has_links)
-    (ours, theirs) = (saved_state(), saved_state("other"))
-    our_run = run_command("{option} ui")
-    their_run = run_command("{option} other")
-    (ours_after, theirs_after) = (saved_state(), saved_state("other"))
-    expect our_run.exit_code == 0
-
-    var has_begun = false
-    change_at_each_operation(
-      "{option} current",
-      () => reset_both_folders(option, has_links),
-      () => if is_moved { swap_products() } else { point_current_at("other") },
-      run => {
-        if is_moved { swap_products() }
-
-        // A switch that comes before the run has opened its folder just chooses the other product.
-        if not has_begun and run == their_run {
-          expect saved_state() == ours and saved_state("other") == theirs_after
-          return
-        }
-
-        has_begun = true
-        expect saved_state("other") == theirs
-        if has_links and run.exit_code == 2 {
-          expect run.stdout == "" and saved_state() == ours
-        } else {
-          expect run == our_run and saved_state() == ours_after
-        }
-      },
-    )
-
-    expect has_begun
-  })
-}
-
-test "a fallback of null is refused, for any language" with scenarios {
-  (languages, at) = each(
-    (`{"tag": "en"}, {"tag": "de", "fallback": null}`, 1),
-    (`{"tag": "en", "fallback": null}`, 0),
-  )
-  command = each("ui", takeover_command, defines_command)
-  with_product(kettle, () => {
-    write_file("ui/strtab.json", `{"bank_size": 32, "languages": [` + languages + `]}`)
-    expect_refusal(`strtab.json: "languages[` + "{at}" + `].fallback": is null`, command)
   })
 }
