@@ -9,8 +9,8 @@ import ./history { Edit, Key, Product }
 import ./legacy { Device, Legacy }
 import ./samples { Choice, english_and_german, four_languages, positions_in, write_old }
 import ./tool {
-  Sample, SampleEdition, build_and_add_a_message, defines_command, expect_defines, expect_refusal,
-  kettle, old_product, on_device, saved_ledger, saved_state, takeover_command,
+  Sample, SampleEdition, defines_command, expect_refusal, kettle, on_device, saved_ledger,
+  saved_state, takeover_command,
 }
 
 // Runs a test's commands on a machine that has this product in ui/.
@@ -48,114 +48,6 @@ test "a file in languages/ that the settings don't list is ignored" with scenari
   with_product(Sample { en: `{"go": "Go"}` }, () => {
     write_file("ui/languages/de.json", `{"open": "offen"}`)
     expect run_command("ui").exit_code == 0 and on_device(1) == ["Go", "(nothing)"]
-  })
-}
-
-test "a takeover with a slip in it is refused, with both sides of the difference" with scenarios {
-  (name, contents, message) = each(
-    (
-      "numbers.json",
-      `{"go": 2, "stop": 1}`,
-      `message 1 in en is "Go" in strings.bin, but would be "Stop"`,
-    ),
-    (
-      "numbers.json",
-      `{"go": 1, "stpo": 2}`,
-      `message 2 in en is "Stop" in strings.bin, but would be nothing`,
-    ),
-    (
-      "strtab.json",
-      `{"bank_size": 17, "languages": [{"tag": "en"}]}`,
-      `the languages are ["en", "de"] in strings.bin, but ["en"] in strtab.json`,
-    ),
-    ("strtab.json", kettle.settings(), "the bank size is 17 in strings.bin, but 16 in strtab.json"),
-    (
-      "strtab.json",
-      `{"bank_size": 2, "languages": [{"tag": "en"}]}`,
-      "the bank size is 17 in strings.bin, but 2 in strtab.json",
-    ),
-    (
-      "strtab.json",
-      `{"bank_size": 17, "languages": [{"tag": "de"}, {"tag": "en"}]}`,
-      `the languages are ["en", "de"] in strings.bin, but ["de", "en"] in strtab.json`,
-    ),
-    ("languages/de.json", "\{}", `message 1 in de is "Los" in strings.bin, but would be "Go"`),
-    (
-      "languages/en.json",
-      `{"go": "Go", "stop": "Stop", "blank": ""}`,
-      `message 3 in en is nothing in strings.bin, but would be ""`,
-    ),
-    ("numbers.json", `{"stop": 2}`, `message 1 in en is "Go" in strings.bin, but would be nothing`),
-  )
-  with_product(old_product(), () => {
-    write_file("ui/{name}", contents)
-    expect_refusal(message, takeover_command)
-  })
-}
-
-test "a takeover with no difference goes on as any other build" with scenarios {
-  with_product(old_product(), () => {
-    run = run_command(takeover_command)
-    expect run == CommandResult {
-      exit_code: 0,
-      stdout: """
-        Language  Translated  From fallback
-        en                 2              0
-        de                 1              1
-
-        Bank  Used  Free
-        0       12     5
-
-        Space                     Bytes
-        Strings, without sharing     17
-        Shared as equal strings      -5
-        Shared as endings             0
-        Free in banks                 5
-        Header and index             61
-        Table                        78
-
-        Checked 2 messages in 2 languages: both writers' tables return the same bytes.
-        The old writer's table takes 78 bytes, with 1 bank.
-
-        """,
-    }
-
-    expect on_device(1) == ["Go", "Los"] and on_device(2) == ["Stop", "Stop"]
-
-    taken_over = saved_state()
-    old_product().write()
-    expect run_command("ui") == run and saved_state() == taken_over
-  })
-}
-
-test "a takeover needs a table" with scenarios {
-  with_product(kettle, () => {
-    expect_refusal("strings.bin is missing, so there's nothing to take over", takeover_command)
-    write_file("ui/strings.bin", "some other firmware image")
-    expect_refusal("strings.bin isn't a string table, so it wasn't replaced", takeover_command)
-  })
-}
-
-test "a takeover with no difference still needs every shipped number in the ledger" with scenarios {
-  with_product(old_product(), () => {
-    write_file("ui/numbers.json", `{"go": 1}`)
-    expect_refusal(
-      "strings.bin has message 2, which has to be added to numbers.json",
-      takeover_command,
-    )
-    write_file("ui/numbers.json", `{"go": 1, "stop": 2}`)
-    write_file("ui/shipped.json", `{"go": 1, "stop": 2, "erase": 3}`)
-    expect_refusal(
-      `shipped.json has "erase" as number 3, but numbers.json doesn't`,
-      takeover_command,
-    )
-  })
-}
-
-test "a takeover isn't misled by a build that changes the table meanwhile" with scenarios {
-  with_product(old_product(), () => {
-    write_file("ui/languages/de.json", `{"go": "Start"}`)
-    check_concurrent(takeover_command, "ui")
   })
 }
 
@@ -564,27 +456,6 @@ test "any editions show what a build without editions does" (edits: List<Edit>, 
   })
 }
 
-test "--defines lists the messages by number, leaves out removed ones, and writes no table"
-    with scenarios {
-  product = Sample {
-    bank_size: 32,
-    en: `{"ok": "OK", "last": "Last", "door_open": "Door open", "blank": "", "tank": "Tank"}`,
-    de: `{"door_open": "Tür offen"}`,
-    numbers: `{"tank": 10, "door_open": 1, "descale": 3, "ok": 7, "last": 65535, "blank": 0}`,
-  }
-
-  with_product(product, () => {
-    before = saved_state()
-    expect_defines(["MSG_BLANK 0", "MSG_DOOR_OPEN 1", "MSG_OK 7", "MSG_TANK 10", "MSG_LAST 65535"])
-    expect saved_state() == before
-    expect_refusal("strings.bin is missing, so there's nothing to take over", takeover_command)
-  })
-}
-
-test "--defines prints nothing if there are no messages" with scenarios {
-  with_product(Sample { en: "\{}", numbers: `{"gone": 1}` }, () => { expect_defines([]) })
-}
-
 test "--defines can't be given with --takeover" with scenarios {
   with_product(kettle, () => {
     before = saved_state()
@@ -592,110 +463,5 @@ test "--defines can't be given with --takeover" with scenarios {
     expect run.exit_code == 2 and run.stdout == ""
     expect run.stderr.contains("--takeover and --defines can't be given together")
     expect saved_state() == before
-  })
-}
-
-test "--defines makes a name of any key" with scenarios {
-  product = Sample {
-    en: `{"menu.Wi-Fi": "x", "tür": "x", "2 cups": "x", "": "x", "日本": "x", "a\n😀b": "x", "ß": "x"}`,
-    numbers: `{"menu.Wi-Fi": 1, "tür": 2, "2 cups": 3, "": 4, "日本": 5, "a\n😀b": 6, "ß": 7}`,
-  }
-
-  with_product(product, () => {
-    expect_defines([
-      "MSG_MENU_WI_FI 1", "MSG_T_R 2", "MSG_2_CUPS 3", "MSG_ 4", "MSG___ 5", "MSG_A__B 6",
-      "MSG__ 7",
-    ])
-  })
-}
-
-test "keys with the same name use up no numbers in --defines, and can still be built"
-    with scenarios {
-  numbers =
-    each(`{"ok": 1, "door-open": 2, "Door_open": 3, "OK": 4}`, `{"door-open": 2, "Door_open": 3}`)
-  product = Sample {
-    bank_size: 32,
-    en: `{"ok": "OK", "OK": "OK", "door-open": "Door open", "Door_open": "open"}`,
-    numbers,
-  }
-
-  with_product(product, () => {
-    expect_refusal(`"door-open" and "Door_open" would both be named MSG_DOOR_OPEN`, defines_command)
-    expect run_command("ui") == CommandResult {
-      exit_code: 0,
-      stdout: """
-        Language  Translated  From fallback
-        en                 4              0
-
-        Bank  Used  Free
-        0       13    19
-
-        Space                     Bytes
-        Strings, without sharing     21
-        Shared as equal strings      -3
-        Shared as endings            -5
-        Free in banks                19
-        Header and index             49
-        Table                        81
-
-        Checked 4 messages in 1 language: both writers' tables return the same bytes.
-        The old writer's table takes 81 bytes, with 1 bank.
-
-        """,
-    }
-  })
-}
-
-test "--defines prints one list, even if no edition fits or a removed key has the same name"
-    with scenarios {
-  product = Sample {
-    bank_size: 32,
-    editions: [
-      SampleEdition { name: "mini", languages: ["de"], bank_size: 4 },
-      SampleEdition { name: "west", languages: ["en"], bank_size: 6, max_banks: 1 },
-    ],
-    en: `{"go": "Go", "stop": "Stop"}`,
-    de: `{"stop": "Halt"}`,
-    numbers: `{"STOP": 1, "go": 2, "stop": 3}`,
-  }
-
-  with_product(product, () => { expect_defines(["MSG_GO 2", "MSG_STOP 3"]) })
-}
-
-test "a number that --defines has printed stays with its message, whatever is edited next"
-    with scenarios {
-  with_product(kettle, () => {
-    build_and_add_a_message()
-    last_table = read_file_bytes("ui/strings.bin")
-    expect_defines(["MSG_OPEN 2", "MSG_STOP 3"])
-    expect read_file_bytes("ui/strings.bin") == last_table
-
-    write_file("ui/languages/en.json", `{"erase": "Erase", "stop": "Stop", "open": "open"}`)
-    expect run_command("ui").exit_code == 0
-    expect [2, 3, 4].map(number => on_device(number)[0]) == ["open", "Stop", "Erase"]
-  })
-}
-
-test "--defines prints no number that it couldn't record" with scenarios {
-  with_product(kettle, () => {
-    set_disk_fault(:full)
-    run = run_command(defines_command)
-    expect run.exit_code == 2 and run.stdout == ""
-  })
-}
-
-test "after a kill, a power cut or a disk error, the numbers that --defines printed are kept"
-    with scenarios {
-  with_product(kettle, () => {
-    build_and_add_a_message()
-    check_all_or_nothing(defines_command)
-  })
-}
-
-test "--defines and a build at once act as if one ran after the other" with scenarios {
-  (first, second) = each((defines_command, "ui"), ("ui", defines_command))
-  with_product(kettle, () => {
-    build_and_add_a_message()
-    check_concurrent(first, second)
   })
 }

@@ -1,3 +1,6 @@
+import server/scenarios { CommandResult, check_concurrent, run_command, write_file }
+import ./main { with_product }
+import ./tool { expect_refusal, kettle, old_product, on_device, saved_state, takeover_command }
 import ./catalog { Catalog }
 import ./samples {
   Rows, SmallBank, catalog_of, english, four_languages, message, numbered, shown, whole_edition,
@@ -109,4 +112,114 @@ fn passes(last_table: [u8], settings: Settings, catalog: Catalog) -> Bool {
   check_settings(outline, settings.editions[0]) catch _ { return false }
   take_over(last_table, catalog) catch OtherText(_) { return false }
   true
+}
+
+// The rest are whole runs. editions.tests has the takeovers of several tables.
+
+test "a takeover with a slip in it is refused, with both sides of the difference" with scenarios {
+  (name, contents, message) = each(
+    (
+      "numbers.json",
+      `{"go": 2, "stop": 1}`,
+      `message 1 in en is "Go" in strings.bin, but would be "Stop"`,
+    ),
+    (
+      "numbers.json",
+      `{"go": 1, "stpo": 2}`,
+      `message 2 in en is "Stop" in strings.bin, but would be nothing`,
+    ),
+    (
+      "strtab.json",
+      `{"bank_size": 17, "languages": [{"tag": "en"}]}`,
+      `the languages are ["en", "de"] in strings.bin, but ["en"] in strtab.json`,
+    ),
+    ("strtab.json", kettle.settings(), "the bank size is 17 in strings.bin, but 16 in strtab.json"),
+    (
+      "strtab.json",
+      `{"bank_size": 2, "languages": [{"tag": "en"}]}`,
+      "the bank size is 17 in strings.bin, but 2 in strtab.json",
+    ),
+    (
+      "strtab.json",
+      `{"bank_size": 17, "languages": [{"tag": "de"}, {"tag": "en"}]}`,
+      `the languages are ["en", "de"] in strings.bin, but ["de", "en"] in strtab.json`,
+    ),
+    ("languages/de.json", "\{}", `message 1 in de is "Los" in strings.bin, but would be "Go"`),
+    (
+      "languages/en.json",
+      `{"go": "Go", "stop": "Stop", "blank": ""}`,
+      `message 3 in en is nothing in strings.bin, but would be ""`,
+    ),
+    ("numbers.json", `{"stop": 2}`, `message 1 in en is "Go" in strings.bin, but would be nothing`),
+  )
+  with_product(old_product(), () => {
+    write_file("ui/{name}", contents)
+    expect_refusal(message, takeover_command)
+  })
+}
+
+test "a takeover with no difference goes on as any other build" with scenarios {
+  with_product(old_product(), () => {
+    run = run_command(takeover_command)
+    expect run == CommandResult {
+      exit_code: 0,
+      stdout: """
+        Language  Translated  From fallback
+        en                 2              0
+        de                 1              1
+
+        Bank  Used  Free
+        0       12     5
+
+        Space                     Bytes
+        Strings, without sharing     17
+        Shared as equal strings      -5
+        Shared as endings             0
+        Free in banks                 5
+        Header and index             61
+        Table                        78
+
+        Checked 2 messages in 2 languages: both writers' tables return the same bytes.
+        The old writer's table takes 78 bytes, with 1 bank.
+
+        """,
+    }
+
+    expect on_device(1) == ["Go", "Los"] and on_device(2) == ["Stop", "Stop"]
+
+    taken_over = saved_state()
+    old_product().write()
+    expect run_command("ui") == run and saved_state() == taken_over
+  })
+}
+
+test "a takeover needs a table" with scenarios {
+  with_product(kettle, () => {
+    expect_refusal("strings.bin is missing, so there's nothing to take over", takeover_command)
+    write_file("ui/strings.bin", "some other firmware image")
+    expect_refusal("strings.bin isn't a string table, so it wasn't replaced", takeover_command)
+  })
+}
+
+test "a takeover with no difference still needs every shipped number in the ledger" with scenarios {
+  with_product(old_product(), () => {
+    write_file("ui/numbers.json", `{"go": 1}`)
+    expect_refusal(
+      "strings.bin has message 2, which has to be added to numbers.json",
+      takeover_command,
+    )
+    write_file("ui/numbers.json", `{"go": 1, "stop": 2}`)
+    write_file("ui/shipped.json", `{"go": 1, "stop": 2, "erase": 3}`)
+    expect_refusal(
+      `shipped.json has "erase" as number 3, but numbers.json doesn't`,
+      takeover_command,
+    )
+  })
+}
+
+test "a takeover isn't misled by a build that changes the table meanwhile" with scenarios {
+  with_product(old_product(), () => {
+    write_file("ui/languages/de.json", `{"go": "Start"}`)
+    check_concurrent(takeover_command, "ui")
+  })
 }
