@@ -1,12 +1,12 @@
 import server/scenarios { CommandResult, check_concurrent, run_command, write_file }
-import ./main { with_product }
-import ./tool { expect_refusal, kettle, old_product, on_device, saved_state, takeover_command }
 import ./catalog { Catalog }
+import ./main { with_product }
 import ./samples {
   Rows, SmallBank, catalog_of, english, four_languages, message, numbered, shown, whole_edition,
   write_new, write_old,
 }
 import ./sources { Settings }
+import ./tool { expect_refusal, kettle, old_product, on_device, saved_state, takeover_command }
 
 fn old_table_for(catalog: Catalog) -> List<u8> {
   write_old(catalog.bank_size, catalog.languages, catalog.messages).bytes
