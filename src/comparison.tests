@@ -1,9 +1,13 @@
+import json
+import server/scenarios { CommandResult, run_command }
 import ./catalog { Language, Wording }
+import ./main { with_product }
 import ./samples {
   edition_of, english, english_and_german, four_languages, message, numbered, whole_edition,
   write_new,
 }
 import ./string_table
+import ./tool { Sample }
 
 fn lid_and_door() -> Catalog {
   messages = [message(1, ["Lid", "Deckel"]), message(7, ["Door", none])]
@@ -132,4 +136,32 @@ test "an edition's parts go by its own banks and texts" {
     (edition_of([2], 4), OldSize.one_table(bytes: 1829, banks: 75)),
   )
   expect compare(catalog, edition, string_table.write(catalog, edition).bytes) == old_size
+}
+
+test "a build says so if the old writer needed several parts" with scenarios {
+  en = json.encode(Map.of_pairs(List.filled_by(257, at => ("m{at}", "Off"))))
+  with_product(Sample { bank_size: 4, en }, () => {
+    expect run_command("ui") == CommandResult {
+      exit_code: 0,
+      stdout: """
+        Language  Translated  From fallback
+        en               257              0
+
+        Bank  Used  Free
+        0        4     0
+
+        Space                     Bytes
+        Strings, without sharing   1028
+        Shared as equal strings   -1024
+        Shared as endings             0
+        Free in banks                 0
+        Header and index           1314
+        Table                      1318
+
+        Checked 257 messages in 1 language: both writers' tables return the same bytes.
+        The old writer's table would have too many banks, so it was written in 3 parts.
+
+        """,
+    }
+  })
 }

@@ -1,9 +1,11 @@
 // Whole runs that are refused for their settings or their texts, or for a missing file.
 
 import json
-import server/scenarios { CommandResult, run_command, write_file }
+import server/scenarios { CommandResult, remove_file, run_command, write_file }
 import ./main { with_product }
-import ./tool { Sample, defines_command, expect_defines, expect_refusal, kettle, takeover_command }
+import ./tool {
+  Sample, defines_command, expect_defines, expect_refusal, kettle, saved_state, takeover_command,
+}
 
 test "a refused build says why, and changes nothing" with scenarios {
   (name, contents, message) = each(
@@ -58,6 +60,25 @@ test "a missing ledger or language is never taken for an empty one" with scenari
       exit_code: 2,
       stderr: "strtab: new/languages/de.json: no such file or folder\n",
     }
+  })
+}
+
+const go_and_stop = `{"go": "Go", "stop": "Stop"}`
+
+test "a run that lacks the ledger or a language's file changes nothing" with scenarios {
+  (name, exit_code) = each(("numbers.json", u8(1)), ("languages/de.json", u8(2)))
+  with_product(Sample { en: go_and_stop, de: "\{}", numbers: `{"go": 1, "stop": 2}` }, () => {
+    remove_file("ui/{name}")
+    before = saved_state()
+    run = run_command("ui")
+    expect run.exit_code == exit_code and run.stdout == "" and run.stderr.contains(name)
+    expect saved_state() == before
+  })
+}
+
+test "--defines is refused once the last number has been given out" with scenarios {
+  with_product(Sample { en: go_and_stop, numbers: `{"go": 65535}` }, () => {
+    expect_refusal(`"stop" can't have a number, since 65535 has been given out`, defines_command)
   })
 }
 
