@@ -1,5 +1,7 @@
 import server/scenarios { CommandResult, run_command }
+import ./catalog { BankSize }
 import ./main { with_product }
+import ./samples { english }
 import ./tool { Sample, SampleEdition }
 
 fn contents(layout: Layout) -> List<Text> { layout.banks.map(bank => bank.utf8_lossy()) }
@@ -10,18 +12,18 @@ fn taking(sizes: [Int]) -> List<Text> {
 }
 
 fn packed(texts: [Text], bank_size: BankSize) -> Layout {
-  pack(texts.map(text => text[..]), bank_size)
+  pack(texts.map(text => text[..]), Edition.whole(bank_size, english()))
 }
 
 test "an ending is in the same bank as its host" {
-  layout = pack(["open", "Stop", "Lid open", ""], 10)
+  layout = packed(["open", "Stop", "Lid open", ""], 10)
   expect contents(layout) == ["Lid open\0", "Stop\0"]
   expect layout.places.map(place => (place.bank, place.offset)) == [(0, 4), (1, 0), (0, 0), (0, 8)]
 }
 
 test "a string goes in a new bank if only its zero byte wouldn't fit" {
-  expect contents(pack(["abc", "def"], 8)) == ["abc\0def\0"]
-  expect contents(pack(["abc", "def"], 7)) == ["abc\0", "def\0"]
+  expect contents(packed(["abc", "def"], 8)) == ["abc\0def\0"]
+  expect contents(packed(["abc", "def"], 7)) == ["abc\0", "def\0"]
 }
 
 test "short strings fill the room that long ones leave" {
@@ -36,12 +38,12 @@ test "longest first is used when both orders take as many banks" {
   expect contents(packed(taking([2, 3, 4]), 10)) == ["ccc\0bb\0a\0"]
 }
 
-test "no texts take no banks" { expect pack([], 1) == Layout { banks: [], places: [] } }
+test "no texts take no banks" { expect packed([], 1) == Layout { banks: [], places: [] } }
 
 test "256 banks can be filled, and no more" {
   texts = List.filled_by(257, at => at.zero_pad(3))
   expect packed(texts[..256], 4).banks.size == 256
-  expect packed(texts, 4) fails OutOfBanks { needed_bytes: 1028 }
+  expect packed(texts, 4) fails TooManyBanks { edition: none, needed_bytes: 1028, max_banks: 256 }
 }
 
 test "a build keeps the given order if that saves a bank" with scenarios {

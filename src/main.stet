@@ -5,6 +5,7 @@ import cli
 import io
 import json { quote }
 import system
+import ./banks
 import ./build { ledger_name, settings_name, shipped_name, table_name, unchecked_name }
 import ./catalog { max_number }
 import ./comparison
@@ -108,7 +109,7 @@ fn main() -> u8 {
         e.edition,
         "{quote(e.key)} takes {e.needed_bytes} bytes in {e.tag}, and a bank holds {e.bank_size}",
       )
-      string_table.TooManyBanks(e) => in_edition(
+      banks.TooManyBanks(e) => in_edition(
         e.edition,
         "the strings take {e.needed_bytes} bytes, "
           + "and couldn't be packed into {e.max_banks.with_noun("bank", "banks")}",

@@ -2,8 +2,7 @@
 
 import ./banks { Place }
 import ./catalog {
-  BankLimit, BankSize, Catalog, Edition, Language, Message, is_edition_of, is_valid, max_bank_size,
-  max_banks,
+  BankSize, Catalog, Edition, Language, Message, is_edition_of, is_valid, max_bank_size, max_banks,
 }
 import ./fallback { shown_text, text_for }
 import ./old_packing { after_entries, after_texts, is_no_further, old_bank_count }
@@ -32,8 +31,6 @@ pub data TextTooLong {
   needed_bytes: Int,
   bank_size: BankSize,
 }
-
-pub data TooManyBanks { edition: Text?, needed_bytes: Int, max_banks: BankLimit }
 
 // Whether every text that the edition shows for a message fits in one of its banks.
 spec fn fits(catalog: Catalog, edition: Edition, message: Message) -> Bool {
@@ -221,13 +218,7 @@ pub fn write(catalog: Catalog, edition: Edition) -> StringTable {
 
   check_text_sizes(catalog, edition)
   entries = list_entries(catalog, edition)
-  layout = banks.pack(entries.texts, edition.bank_size, edition.max_banks) catch e {
-    fail TooManyBanks {
-      edition: edition.name,
-      needed_bytes: e.needed_bytes,
-      max_banks: edition.max_banks,
-    }
-  }
+  layout = banks.pack(entries.texts, edition)
 
   var bytes = header_bytes(catalog, edition, layout.banks.size)
   add_tags(edit bytes, edition.languages)

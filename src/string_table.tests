@@ -126,7 +126,7 @@ test "the lowest-numbered message that's too long for an edition is named" {
 
 test "an edition may fill its banks, and no more" {
   expect write(pump_messages(), edition_of([3], 9, max_banks: 2)).used_by_bank == [9, 5]
-  expect write(pump_messages(), edition_of([3], 8, max_banks: 2)) fails TooManyBanks {
+  expect write(pump_messages(), edition_of([3], 8, max_banks: 2)) fails banks.TooManyBanks {
     edition: some("alps"),
     needed_bytes: 14,
     max_banks: 2,
