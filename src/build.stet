@@ -13,6 +13,7 @@ import ./sources { Settings, are_recorded }
 import ./string_table { StringTable }
 import ./table_format { has_languages, header_of, is_table, is_table_for, number_at }
 import ./takeover { were_found_alike }
+import ./table_outline
 
 pub const settings_name = "strtab.json"
 pub const ledger_name = "numbers.json"
@@ -120,7 +121,7 @@ fn check_against_last_table(folder: ProductFolder, edition: Text?, ledger: Ledge
   }
 
   bytes = folder.read(table_name(edition)) catch io.Error { reason: :missing, .. } { return }
-  outline = string_table.outline_of(bytes) else fail NotATable { edition }
+  outline = table_outline.outline_of(bytes) else fail NotATable { edition }
   recorded = Set.of(ledger.numbers.values().map(number => Int(number)))
   for number in outline.numbers {
     if not recorded.has(number) { fail UnrecordedNumber { edition, number } }
@@ -161,7 +162,7 @@ fn load_table_to_take_over(folder: ProductFolder, edition: Edition) -> List<u8> 
     fail NothingToTakeOver { edition: edition.name }
   }
 
-  outline = string_table.outline_of(bytes) else fail NotATable { edition: edition.name }
+  outline = table_outline.outline_of(bytes) else fail NotATable { edition: edition.name }
   takeover.check_settings(outline, edition)
   bytes
 }

@@ -1,19 +1,15 @@
 // The new writer. legacy/strtab.h describes the format.
 
 import ./banks { Place }
-import ./catalog {
-  BankSize, Catalog, Edition, Language, Message, is_edition_of, is_valid, max_bank_size, max_banks,
-}
+import ./catalog { BankSize, Catalog, Edition, Language, Message, is_edition_of, is_valid }
 import ./fallback { shown_text, text_for }
 import ./old_packing { after_entries, after_texts, is_no_further, old_bank_count }
 import ./table_format {
-  Header, byte_at, has_tag, header_of, is_string_at, is_table, is_table_for, leads_to, number_at,
-  pair_at,
+  Header, byte_at, header_of, is_string_at, is_table_for, leads_to, number_at, pair_at,
 }
 
-const magic = "STRT"
-const header_size = 13
-const tag_size = 16
+pub const magic = "STRT"
+pub const tag_size = 16
 const padding: u8 = 0xff
 
 pub data StringTable {
@@ -39,14 +35,15 @@ spec fn fits(catalog: Catalog, edition: Edition, message: Message) -> Bool {
   }
 }
 
-spec fn all_fit(catalog: Catalog, edition: Edition) -> Bool {
+spec fn has_room_for_each_text(catalog: Catalog, edition: Edition) -> Bool {
   every message in catalog.messages { fits(catalog, edition, message) }
 }
 
 // Fails for the lowest-numbered message that doesn't fit.
 fn check_text_sizes(catalog: Catalog, edition: Edition) {
   proved require is_valid(catalog) and is_edition_of(edition, catalog.languages)
-  claim succeeds == (edition.bank_size >= catalog.bank_size or all_fit(catalog, edition))
+  claim succeeds
+    == (edition.bank_size >= catalog.bank_size or has_room_for_each_text(catalog, edition))
 
   // Every text was checked against the product's banks as it was read.
   if edition.bank_size >= catalog.bank_size { return }
@@ -208,7 +205,7 @@ pub fn write(catalog: Catalog, edition: Edition) -> StringTable {
 
   // Messages that fitted with the old writer still fit, in no more banks than it used.
   claim if old_bank_count(catalog, edition) <= edition.max_banks
-      and (edition.bank_size >= catalog.bank_size or all_fit(catalog, edition)) {
+      and (edition.bank_size >= catalog.bank_size or has_room_for_each_text(catalog, edition)) {
     succeeds
   }
 
@@ -254,43 +251,4 @@ pub proof fn shows_the_same(
       and leads_to(regional.bytes, at, column, text)
       and leads_to(whole.bytes, at, other, text)
   }
-}
-
-// What a table says about itself, apart from its strings. The old writer's tags needn't be UTF-8.
-pub data Outline { bank_size: Int, tags: List<List<u8>>, numbers: List<Int> }
-
-// Reads a table from either writer, or returns none if it isn't a table.
-pub fn outline_of(bytes: [u8]) -> Outline? {
-  claim is_table(bytes) == (result is not none)
-  claim if result is some(outline) {
-    outline.numbers.size == header_of(bytes).messages
-      and every at, number in outline.numbers { number == number_at(bytes, at) }
-  }
-
-  claim if result is some(outline) {
-    outline.bank_size == header_of(bytes).bank_size
-      and outline.tags.size == header_of(bytes).languages
-      and every at, tag in outline.tags { tag.size == 16 or has_tag(bytes, at, tag) }
-  }
-
-  if not bytes.starts_with(magic) { return none }
-  bank_size = Int(try bytes.le32(4))
-  bank_count = Int(try bytes.le16(8))
-  message_count = Int(try bytes.le16(10))
-  language_count = Int(try bytes.get(12))
-  if bank_size > max_bank_size or bank_count > max_banks { return none }
-
-  // The size is all that shows whether the header is right, and so where the numbers are.
-  numbers_at = header_size + language_count * tag_size
-  banks_at = numbers_at + 2 * message_count + 3 * (message_count * language_count)
-  if bytes.size != banks_at + bank_count * bank_size { return none }
-
-  var tags = List<List<u8>>(), numbers = List<Int>()
-  for at in 0..language_count {
-    padded = bytes[header_size + at * tag_size..][..tag_size]
-    tags.push(padded[..padded.find_or_end(0)])
-  }
-
-  for at in 0..message_count { numbers.push(try bytes.le16(numbers_at + 2 * at)) }
-  Outline { bank_size, tags, numbers }
 }

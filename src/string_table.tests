@@ -3,6 +3,7 @@ import ./samples {
   Choice, Rows, SmallBank, catalog_of, edition_of, english, english_and_german, four_languages,
   message, numbered, positions_in, shown, spelled, write_new, write_old,
 }
+import ./table_outline { Outline, outline_of }
 
 test "where nothing can be shared or moved, the table is the old writer's, byte for byte" {
   messages = [message(2, ["Start", "Los"]), message(300, ["On", "An"])]
@@ -56,23 +57,6 @@ test "the table never has more banks than the old writer's" (rows: Rows, bank_si
   catalog = catalog_of(rows, bank_size)
   old_table = write_old(bank_size, catalog.languages, catalog.messages)
   expect write_new(catalog).used_by_bank.size <= old_table.bank_count
-}
-
-test "the outline is read back from either writer's table" (rows: Rows, bank_size: SmallBank) {
-  catalog = catalog_of(rows, bank_size)
-  outline = Outline {
-    bank_size,
-    tags: catalog.languages.map(language => copy language.tag.bytes),
-    numbers: catalog.messages.map(each => Int(each.number)),
-  }
-
-  expect outline_of(write_new(catalog).bytes) == outline
-  expect outline_of(write_old(bank_size, catalog.languages, catalog.messages).bytes) == outline
-}
-
-test "no numbers are read from a file that ends before they do" {
-  bytes = write_old(8, english(), numbered(["a", "b"])).bytes
-  expect outline_of(bytes[..each(0..33)]) is none
 }
 
 test "an edition shows what the whole table does" (

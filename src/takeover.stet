@@ -3,8 +3,8 @@
 
 import ./catalog { Edition, Language }
 import ./legacy { Device }
-import ./string_table { Outline }
 import ./table_format { has_languages, header_of }
+import ./table_outline { Outline }
 
 // In each of these, `was` is from the last table, and `now` is what would replace it.
 pub data OtherBankSize { edition: Text?, was: Int, now: Int }

@@ -7,6 +7,7 @@ import ./samples {
 }
 import ./sources { Settings }
 import ./tool { expect_refusal, kettle, old_product, on_device, saved_state, takeover_command }
+import ./table_outline
 
 fn old_table_for(catalog: Catalog) -> List<u8> {
   write_old(catalog.bank_size, catalog.languages, catalog.messages).bytes
@@ -108,7 +109,7 @@ test "with any byte of the last table damaged, a takeover passes just if the dev
 }
 
 fn passes(last_table: [u8], settings: Settings, catalog: Catalog) -> Bool {
-  outline = string_table.outline_of(last_table) else return false
+  outline = table_outline.outline_of(last_table) else return false
   check_settings(outline, settings.editions[0]) catch _ { return false }
   take_over(last_table, catalog) catch OtherText(_) { return false }
   true
