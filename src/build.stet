@@ -6,13 +6,14 @@ import system { OpenFile }
 import ./catalog { Catalog, Edition, is_edition_of, is_valid }
 import ./comparison { OldSize }
 import ./defines
-import ./ledger { Ledger, SharedNumber, Unreadable, keeps_numbers }
+import ./ledger { Ledger, SharedNumber, Unreadable, are_recorded, keeps_numbers }
 import ./product_folder { ProductFolder }
 import ./report
-import ./sources { Settings, are_recorded }
+import ./settings { Settings, parse_settings }
 import ./string_table { StringTable }
 import ./table_format { has_languages, header_of, is_table, is_table_for, number_at }
 import ./takeover { were_found_alike }
+import ./translations
 import ./table_outline
 
 pub const settings_name = "strtab.json"
@@ -280,26 +281,26 @@ fn publish(folder: ProductFolder, edition: Edition) {
 }
 
 spec fn is_listed(edition: Edition) -> Bool {
-  last sources.parse_settings returned settings and settings.editions.has(edition)
+  last parse_settings returned settings and settings.editions.has(edition)
 }
 
 // Does all of a job that needs the folder's lock. For `defines`, it returns the header to print.
 fn run_locked(path: Path, job: Job) -> Text? {
   // Nothing is read until the folder has been locked, and each parser is given its own file.
   claim before ProductFolder.read(_, _) { io.Folder.lock returned _ }
-  claim before sources.parse_settings(contents) { was_just_read(settings_name, contents) }
-  claim before sources.parse_translations(tag, contents, _) {
+  claim before parse_settings(contents) { was_just_read(settings_name, contents) }
+  claim before translations.parse_translations(tag, contents, _) {
     was_just_read(language_name(tag), contents)
   }
 
-  claim before sources.read_catalog(settings, _, _) {
-    last sources.parse_settings returned parsed and parsed == settings
+  claim before translations.read_catalog(settings, _, _) {
+    last parse_settings returned parsed and parsed == settings
   }
 
   // No number is recorded until the ledger that was read has been found to have all of the last
   // tables'.
   claim before record_numbers(_, _, _) {
-    last sources.parse_settings returned settings
+    last parse_settings returned settings
       and last check_against_last_tables(_, editions, checked) returned _
       and editions == settings.editions
       and last load_ledger returned was
@@ -332,7 +333,7 @@ fn run_locked(path: Path, job: Job) -> Text? {
   // and is within its edition's limit.
   claim before save_unchecked(_, edition, bytes) {
     is_listed(edition)
-      and last sources.read_catalog returned catalog
+      and last translations.read_catalog returned catalog
       and is_table_for(bytes, catalog, edition)
       and header_of(bytes).banks <= edition.max_banks
       and last record_numbers(_, _, recorded) returned _
@@ -350,7 +351,7 @@ fn run_locked(path: Path, job: Job) -> Text? {
 
   // The comparison is given what was read, and the table that was saved, as it's read back.
   claim before comparison.compare(compared, edition, bytes) {
-    last sources.read_catalog returned catalog
+    last translations.read_catalog returned catalog
       and compared == catalog
       and was_just_read(unchecked_name(edition.name), bytes)
       and save_unchecked(_, edition, _) returned _
@@ -360,7 +361,7 @@ fn run_locked(path: Path, job: Job) -> Text? {
   // No edition's last good table is replaced until every edition has passed the comparison.
   claim before publish(_, edition) {
     is_listed(edition)
-      and last sources.parse_settings returned settings
+      and last parse_settings returned settings
       and every listed in settings.editions { comparison.compare(_, listed, _) returned _ }
   }
 
@@ -375,7 +376,7 @@ fn run_locked(path: Path, job: Job) -> Text? {
   // A build that succeeds has published every table, and one that fails hasn't finished doing so.
   claim if job is not :defines {
     succeeds
-      == (last sources.parse_settings returned settings
+      == (last parse_settings returned settings
         and every edition in settings.editions { publish(_, edition) returned _ })
   }
 
@@ -390,7 +391,7 @@ fn run_locked(path: Path, job: Job) -> Text? {
   // has passed a build's checks.
   claim if succeeds { (result is not none) == (job is :defines) }
   claim if succeeds and result is some(header) {
-    last sources.read_catalog returned catalog
+    last translations.read_catalog returned catalog
       and last defines.header(messages) returned lines
       and lines == header
       and messages == catalog.messages
@@ -445,7 +446,7 @@ fn run_locked(path: Path, job: Job) -> Text? {
 
   // Two builds at once could each give the next number to a different message.
   _lock = folder.opened.lock()
-  settings = sources.parse_settings(folder.read(settings_name))
+  settings = parse_settings(folder.read(settings_name))
   editions = settings.editions
   loaded = load_ledger(folder)
   last_ledger = loaded.ledger
@@ -455,7 +456,7 @@ fn run_locked(path: Path, job: Job) -> Text? {
   if job is not :takeover { check_against_last_tables(folder, editions, last_ledger) }
 
   var ledger = copy last_ledger
-  catalog = sources.read_catalog(settings, edit ledger, tag => folder.read(language_name(tag)))
+  catalog = translations.read_catalog(settings, edit ledger, tag => folder.read(language_name(tag)))
   if job is :defines {
     header = defines.header(catalog.messages)
 

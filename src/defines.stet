@@ -1,6 +1,7 @@
 // The lines of the firmware's C header, which give each message's number a name.
 
 import ./catalog { Message, are_in_order }
+import ./ledger { Ledger, are_recorded, keeps_numbers }
 
 // `first_key` has the lower number.
 pub data SharedName { name: Text, first_key: Text, second_key: Text }
@@ -67,4 +68,13 @@ pub fn header(messages: [Message]) -> Text {
   }
 
   lines
+}
+
+// A later build gives a message the number that was printed for it, and gives no other message that
+// number.
+pub proof fn numbers_last(printed: [Message], ledger: Ledger, built: [Message], later: Ledger) {
+  require are_recorded(printed, ledger), keeps_numbers(ledger, later), are_recorded(built, later)
+  claim every was in printed {
+    every now in built { (was.key == now.key) == (was.number == now.number) }
+  }
 }

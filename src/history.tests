@@ -24,12 +24,6 @@ data Entry { key: Key, en: Text, others: [Text?; 3] = [none, none, none] }
 // counted from 1.
 pub type Product { entries: List<Entry> = [], numbered: List<Key> = [] }
 
-pub const product_settings = """
-  \{"bank_size": 16, "languages": [
-    \{"tag": "en"}, \{"tag": "de"}, \{"tag": "fr"}, \{"tag": "de-AT", "fallback": "de"}
-  ]}
-  """
-
 pub fn Product.new() -> Product { Product {} }
 
 pub fn Product.apply(edit self, change: Edit) {

@@ -2,7 +2,7 @@
 // that's gone still holds its number.
 
 import json
-import ./catalog { Number, max_number }
+import ./catalog { Message, Number, max_number }
 import ./json_errors
 
 pub type Ledger { pub readonly numbers: Map<Text, Number> = Map(), pub readonly highest: Int = 0 }
@@ -55,6 +55,11 @@ pub fn Ledger.of(numbers: Map<Text, Number>) -> Ledger {
 // Whether every message that had a number still has the same one.
 pub spec fn keeps_numbers(earlier: Ledger, later: Ledger) -> Bool {
   every key, number in earlier.numbers { later.numbers.get(key) == number }
+}
+
+// Whether the ledger has each message's number, under that message's key.
+pub spec fn are_recorded(messages: [Message], ledger: Ledger) -> Bool {
+  every message in messages { ledger.numbers.get(message.key) == message.number }
 }
 
 // Of the earlier ledger's lines that this one doesn't have, returns the one with the lowest number.

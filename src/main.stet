@@ -11,9 +11,10 @@ import ./catalog { max_number }
 import ./comparison
 import ./defines
 import ./ledger
-import ./sources
+import ./settings
 import ./string_table
 import ./takeover
+import ./translations
 
 // With this, the claims on `build.run` cover every file that's changed.
 claim never uses files except [build.run]
@@ -78,8 +79,8 @@ fn main() -> u8 {
       io.Error(e) => return stop(:file_error, e.unquoted())
       comparison.Mismatch(e) => return stop(:tables_differ, describe_mismatch(e))
       comparison.StrayNumber(e) => return stop(:tables_differ, describe_stray(e))
-      sources.BadSettings(e) => "{settings_name}: {e.reason}"
-      sources.BadTranslations(e) => "languages/{e.tag}.json: {e.reason}"
+      settings.BadSettings(e) => "{settings_name}: {e.reason}"
+      translations.BadTranslations(e) => "languages/{e.tag}.json: {e.reason}"
       build.NoLedger(_) => "{ledger_name} is missing. {no_ledger_advice}"
       build.ChangedLedger(_) => "{ledger_name} has changed or gone since it was read, so run again"
       build.BadShippedFile(e) => "{shipped_name}: {e.reason}"

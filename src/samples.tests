@@ -86,8 +86,3 @@ pub type Position = Int where 0 <= it < 4
 pub type Choice = List<Position> where 1 <= it.size <= 6
 
 pub fn positions_in(choice: Choice) -> List<Int> { Set.of(choice.map(at => Int(at))).keys() }
-
-// Adds a list of editions to the text of a strtab.json.
-pub fn with_editions(settings: Str, editions: Str) -> Text {
-  `{"editions": ` + editions + ", " + settings[1..]
-}

@@ -5,7 +5,7 @@ import ./samples {
   Rows, SmallBank, catalog_of, english, four_languages, message, numbered, shown, whole_edition,
   write_new, write_old,
 }
-import ./sources { Settings }
+import ./settings { Settings, parse_settings }
 import ./tool { expect_refusal, kettle, old_product, on_device, saved_state, takeover_command }
 import ./table_outline
 
@@ -93,7 +93,7 @@ test "texts are compared as bytes, even if they'd be printed alike" {
 }
 
 test "with any byte of the last table damaged, a takeover passes just if the device can't tell" {
-  settings = sources.parse_settings(`{"bank_size": 4, "languages": [{"tag": "en"}, {"tag": "de"}]}`)
+  settings = parse_settings(`{"bank_size": 4, "languages": [{"tag": "en"}, {"tag": "de"}]}`)
   messages = [message(2, ["Off", "Aus"]), message(300, ["", none])]
   catalog = Catalog { bank_size: 4, languages: settings.languages, messages }
   whole = old_table_for(catalog)
