@@ -7,6 +7,7 @@ import ./catalog { Catalog, Edition, is_edition_of, is_valid }
 import ./comparison { OldSize }
 import ./defines
 import ./ledger { Ledger, SharedNumber, Unreadable, are_recorded, keeps_numbers }
+import ./product_file { ProductFile }
 import ./product_folder { ProductFolder }
 import ./report
 import ./settings { Settings, parse_settings }
@@ -15,16 +16,6 @@ import ./table_format { has_languages, header_of, is_table, is_table_for, number
 import ./takeover { were_found_alike }
 import ./translations
 import ./table_outline
-
-pub const settings_name = "strtab.json"
-pub const ledger_name = "numbers.json"
-pub const shipped_name = "shipped.json"
-
-pub fn table_name(edition: Text?) -> Text {
-  if edition is some(name) { "strings-{name}.bin" } else { "strings.bin" }
-}
-
-pub fn unchecked_name(edition: Text?) -> Text { "{table_name(edition)}.unchecked" }
 
 // `defines` is a build that ends once the messages have their numbers, and prints those.
 pub type Job = build | takeover | defines
@@ -37,11 +28,9 @@ pub data NotATable { edition: Text? }
 pub data LinkedTable { edition: Text? }
 pub data UnrecordedNumber { edition: Text?, number: Int }
 
-fn language_name(tag: Str) -> Text { "languages/{tag}.json" }
-
 // Whether the latest read was of this file, and gave these bytes.
-spec fn was_just_read(name: Str, contents: [u8]) -> Bool {
-  last ProductFolder.read(_, file) returned got and file == name and got == contents
+spec fn was_just_read(wanted: ProductFile, contents: [u8]) -> Bool {
+  last ProductFolder.read(_, file) returned got and file == wanted and got == contents
 }
 
 // The ledger as a run first read it, and the bytes of its file.
@@ -52,10 +41,10 @@ fn load_ledger(folder: ProductFolder) -> LoadedLedger {
   claim if succeeds {
     last Ledger.parse(result.contents) returned parsed
       and identical(parsed, result.ledger)
-      and was_just_read(ledger_name, result.contents)
+      and was_just_read(:ledger, result.contents)
   }
 
-  contents = folder.read(ledger_name) catch io.Error { reason: :missing, .. } { fail NoLedger {} }
+  contents = folder.read(:ledger) catch io.Error { reason: :missing, .. } { fail NoLedger {} }
   LoadedLedger { ledger: Ledger.parse(contents), contents }
 }
 
@@ -63,8 +52,11 @@ fn load_ledger(folder: ProductFolder) -> LoadedLedger {
 spec fn has_shipped_numbers(ledger: Ledger) -> Bool {
   (any Ledger.parse(contents) returned shipped {
     keeps_numbers(shipped, ledger)
-      and any ProductFolder.read(_, file) returned got { file == shipped_name and got == contents }
-  }) or any io.Folder.stat(_, file) returned found { file == shipped_name and found is none }
+      and any ProductFolder.read(_, file) returned got { file == :shipped and got == contents }
+  })
+    or any io.Folder.stat(_, name) returned found {
+      name == ProductFile.shipped.name() and found is none
+    }
 }
 
 // A table has no keys, so only the last release's ledger can show that a number has changed hands.
@@ -72,8 +64,8 @@ fn check_against_shipped(folder: ProductFolder, ledger: Ledger) {
   claim if succeeds { has_shipped_numbers(ledger) }
 
   // A link to a file that's gone also reads as missing, and mustn't turn the check off.
-  if folder.opened.stat(shipped_name) is none { return }
-  contents = folder.read(shipped_name)
+  if folder.opened.stat(ProductFile.shipped.name()) is none { return }
+  contents = folder.read(:shipped)
   shipped = Ledger.parse(contents) catch problem {
     fail BadShippedFile {
       reason: match problem {
@@ -98,7 +90,9 @@ fn names_to_check(editions: [Edition]) -> List<Text?> {
 
 // Saving refuses a link, but renaming would replace it, and leave its target with the old texts.
 fn refuse_linked_table(folder: ProductFolder, edition: Text?) {
-  if folder.opened.stat(table_name(edition))?.kind == :link { fail LinkedTable { edition } }
+  if folder.opened.stat(ProductFile.table(edition).name())?.kind == :link {
+    fail LinkedTable { edition }
+  }
 }
 
 // Whether every number in a table belongs to some key in the ledger.
@@ -113,15 +107,15 @@ spec fn has_numbers_of(ledger: Ledger, bytes: [u8]) -> Bool {
 fn check_against_last_table(folder: ProductFolder, edition: Text?, ledger: Ledger) {
   claim if succeeds {
     (last ProductFolder.read(_, file) returned bytes
-        and file == table_name(edition)
+        and file == :table(edition)
         and is_table(bytes)
         and has_numbers_of(ledger, bytes))
       or any ProductFolder.read(_, file) failed problem {
-        file == table_name(edition) and problem.reason is :missing
+        file == :table(edition) and problem.reason is :missing
       }
   }
 
-  bytes = folder.read(table_name(edition)) catch io.Error { reason: :missing, .. } { return }
+  bytes = folder.read(:table(edition)) catch io.Error { reason: :missing, .. } { return }
   outline = table_outline.outline_of(bytes) else fail NotATable { edition }
   recorded = Set.of(ledger.numbers.values().map(number => Int(number)))
   for number in outline.numbers {
@@ -149,7 +143,7 @@ spec fn is_last_table(edition: Edition, bytes: [u8]) -> Bool {
   header_of(bytes).bank_size == edition.bank_size
     and has_languages(bytes, edition.languages)
     and any ProductFolder.read(_, file) returned got {
-      file == table_name(edition.name) and got == bytes
+      file == :table(edition.name) and got == bytes
     }
 }
 
@@ -159,7 +153,7 @@ fn load_table_to_take_over(folder: ProductFolder, edition: Edition) -> List<u8> 
   proved require every language in edition.languages { language.tag.size < 16 }
   claim if succeeds { is_last_table(edition, result) }
 
-  bytes = folder.read(table_name(edition.name)) catch io.Error { reason: :missing, .. } {
+  bytes = folder.read(:table(edition.name)) catch io.Error { reason: :missing, .. } {
     fail NothingToTakeOver { edition: edition.name }
   }
 
@@ -195,7 +189,7 @@ fn write_tables(catalog: Catalog, editions: [Edition]) -> List<StringTable> {
 }
 
 fn refuse_changed_ledger(folder: ProductFolder, loaded: LoadedLedger) {
-  contents = folder.read(ledger_name) catch e {
+  contents = folder.read(:ledger) catch e {
     if e.reason is :missing | :is_folder | :changed { fail ChangedLedger {} }
     fail e
   }
@@ -205,7 +199,7 @@ fn refuse_changed_ledger(folder: ProductFolder, loaded: LoadedLedger) {
 
 // A pull or an editor doesn't take the lock, so the file may have changed since it was loaded.
 fn save_ledger(folder: ProductFolder, loaded: LoadedLedger, ledger: Ledger) {
-  claim before with_uncommitted_file_in(_, file, _, _) { file == ledger_name }
+  claim before with_uncommitted_file_in(_, file, _, _) { file == ProductFile.ledger.name() }
   claim before OpenFile.write_at(_, at, contents) {
     at == 0 and contents == ledger.file_contents().bytes
   }
@@ -218,18 +212,23 @@ fn save_ledger(folder: ProductFolder, loaded: LoadedLedger, ledger: Ledger) {
   claim if succeeds { PendingFile.commit_unsynced returned _ }
 
   refuse_changed_ledger(folder, loaded)
-  with_uncommitted_file_in(folder.opened, ledger_name, SaveOptions { mode: 0o666 }, draft => {
-    {
-      draft.file.write_at(0, ledger.file_contents())
-      draft.file.sync()
-    } catch reason {
-      fail folder.opened.error(ledger_name, reason)
-    }
+  with_uncommitted_file_in(
+    folder.opened,
+    ProductFile.ledger.name(),
+    SaveOptions { mode: 0o666 },
+    draft => {
+      {
+        draft.file.write_at(0, ledger.file_contents())
+        draft.file.sync()
+      } catch reason {
+        fail folder.opened.error(ProductFile.ledger.name(), reason)
+      }
 
-    // Writing can be slow, so it looks again when there's only the rename left to do.
-    refuse_changed_ledger(folder, loaded)
-    draft.commit_unsynced()
-  })
+      // Writing can be slow, so it looks again when there's only the rename left to do.
+      refuse_changed_ledger(folder, loaded)
+      draft.commit_unsynced()
+    },
+  )
 }
 
 // If no number is new, the file is left alone, but whoever wrote it may not have synced it.
@@ -245,7 +244,7 @@ fn record_numbers(folder: ProductFolder, loaded: LoadedLedger, ledger: Ledger) {
   claim if fails ChangedLedger(_) { PendingFile.commit_unsynced never called }
 
   if ledger.numbers == loaded.ledger.numbers {
-    file_changes.sync_reachable(folder.opened, [ledger_name])
+    file_changes.sync_reachable(folder.opened, [ProductFile.ledger.name()])
   } else {
     save_ledger(folder, loaded, ledger)
   }
@@ -255,29 +254,32 @@ fn record_numbers(folder: ProductFolder, loaded: LoadedLedger, ledger: Ledger) {
 
 fn save_unchecked(folder: ProductFolder, edition: Edition, bytes: [u8]) {
   claim before io.Folder.save(_, file, contents, _, _) {
-    file == unchecked_name(edition.name) and contents == bytes
+    file == ProductFile.unchecked(edition.name).name() and contents == bytes
   }
 
   claim succeeds == (io.Folder.save returned _)
 
-  folder.opened.save(unchecked_name(edition.name), bytes)
+  folder.opened.save(ProductFile.unchecked(edition.name).name(), bytes)
 }
 
 fn check_saved_table(folder: ProductFolder, catalog: Catalog, edition: Edition) -> OldSize {
-  comparison.compare(catalog, edition, folder.read(unchecked_name(edition.name)))
+  comparison.compare(catalog, edition, folder.read(:unchecked(edition.name)))
 }
 
 fn publish(folder: ProductFolder, edition: Edition) {
   claim before io.Folder.rename(_, from, to, durable, into) {
-    from == unchecked_name(edition.name)
-      and to == table_name(edition.name)
+    from == ProductFile.unchecked(edition.name).name()
+      and to == ProductFile.table(edition.name).name()
       and durable
       and into is none
   }
 
   claim succeeds == (io.Folder.rename returned _)
 
-  folder.opened.rename(unchecked_name(edition.name), table_name(edition.name))
+  folder.opened.rename(
+    ProductFile.unchecked(edition.name).name(),
+    ProductFile.table(edition.name).name(),
+  )
 }
 
 spec fn is_listed(edition: Edition) -> Bool {
@@ -288,9 +290,9 @@ spec fn is_listed(edition: Edition) -> Bool {
 fn run_locked(path: Path, job: Job) -> Text? {
   // Nothing is read until the folder has been locked, and each parser is given its own file.
   claim before ProductFolder.read(_, _) { io.Folder.lock returned _ }
-  claim before parse_settings(contents) { was_just_read(settings_name, contents) }
+  claim before parse_settings(contents) { was_just_read(:settings, contents) }
   claim before translations.parse_translations(tag, contents, _) {
-    was_just_read(language_name(tag), contents)
+    was_just_read(:language(tag), contents)
   }
 
   claim before translations.read_catalog(settings, _, _) {
@@ -321,7 +323,7 @@ fn run_locked(path: Path, job: Job) -> Text? {
   }
 
   claim before PendingFile.commit_unsynced(_) {
-    last load_ledger returned was and was_just_read(ledger_name, was.contents)
+    last load_ledger returned was and was_just_read(:ledger, was.contents)
   }
 
   // No build goes on to save anything unless every shipped number still belongs to the same key.
@@ -344,7 +346,7 @@ fn run_locked(path: Path, job: Job) -> Text? {
   claim before save_unchecked(_, edition, bytes) {
     if job is :takeover {
       any ProductFolder.read(_, file) returned last_table {
-        file == table_name(edition.name) and were_found_alike(last_table, bytes, edition)
+        file == :table(edition.name) and were_found_alike(last_table, bytes, edition)
       }
     }
   }
@@ -353,7 +355,7 @@ fn run_locked(path: Path, job: Job) -> Text? {
   claim before comparison.compare(compared, edition, bytes) {
     last translations.read_catalog returned catalog
       and compared == catalog
-      and was_just_read(unchecked_name(edition.name), bytes)
+      and was_just_read(:unchecked(edition.name), bytes)
       and save_unchecked(_, edition, _) returned _
       and after save_unchecked(_, _, _) returned _ { ProductFolder.read returned _ }
   }
@@ -446,7 +448,7 @@ fn run_locked(path: Path, job: Job) -> Text? {
 
   // Two builds at once could each give the next number to a different message.
   _lock = folder.opened.lock()
-  settings = parse_settings(folder.read(settings_name))
+  settings = parse_settings(folder.read(:settings))
   editions = settings.editions
   loaded = load_ledger(folder)
   last_ledger = loaded.ledger
@@ -456,7 +458,7 @@ fn run_locked(path: Path, job: Job) -> Text? {
   if job is not :takeover { check_against_last_tables(folder, editions, last_ledger) }
 
   var ledger = copy last_ledger
-  catalog = translations.read_catalog(settings, edit ledger, tag => folder.read(language_name(tag)))
+  catalog = translations.read_catalog(settings, edit ledger, tag => folder.read(:language(tag)))
   if job is :defines {
     header = defines.header(catalog.messages)
 

@@ -6,11 +6,12 @@ import io
 import json { quote }
 import system
 import ./banks
-import ./build { ledger_name, settings_name, shipped_name, table_name, unchecked_name }
+import ./build
 import ./catalog { max_number }
 import ./comparison
 import ./defines
 import ./ledger
+import ./product_file { ProductFile }
 import ./settings
 import ./string_table
 import ./takeover
@@ -46,11 +47,11 @@ fn describe(found: List<u8>?) -> Text {
 fn describe_mismatch(mismatch: comparison.Mismatch) -> Text {
   "message {mismatch.number} ({quote(mismatch.key)}) in {mismatch.tag} "
     + "is {describe(mismatch.expected)} in the old writer's table, "
-    + "but {describe(mismatch.found)} in {unchecked_name(mismatch.edition)}"
+    + "but {describe(mismatch.found)} in {ProductFile.unchecked(mismatch.edition)}"
 }
 
 fn describe_stray(stray: comparison.StrayNumber) -> Text {
-  "{unchecked_name(stray.edition)} has a message {stray.number}, "
+  "{ProductFile.unchecked(stray.edition)} has a message {stray.number}, "
     + "but the old writer's table doesn't"
 }
 
@@ -79,32 +80,34 @@ fn main() -> u8 {
       io.Error(e) => return stop(:file_error, e.unquoted())
       comparison.Mismatch(e) => return stop(:tables_differ, describe_mismatch(e))
       comparison.StrayNumber(e) => return stop(:tables_differ, describe_stray(e))
-      settings.BadSettings(e) => "{settings_name}: {e.reason}"
-      translations.BadTranslations(e) => "languages/{e.tag}.json: {e.reason}"
-      build.NoLedger(_) => "{ledger_name} is missing. {no_ledger_advice}"
-      build.ChangedLedger(_) => "{ledger_name} has changed or gone since it was read, so run again"
-      build.BadShippedFile(e) => "{shipped_name}: {e.reason}"
+      settings.BadSettings(e) => "{ProductFile.settings}: {e.reason}"
+      translations.BadTranslations(e) => "{ProductFile.language(e.tag)}: {e.reason}"
+      build.NoLedger(_) => "{ProductFile.ledger} is missing. {no_ledger_advice}"
+      build.ChangedLedger(_) =>
+        "{ProductFile.ledger} has changed or gone since it was read, so run again"
+      build.BadShippedFile(e) => "{ProductFile.shipped}: {e.reason}"
       build.NothingToTakeOver(e) =>
-        "{table_name(e.edition)} is missing, so there's nothing to take over"
-      build.NotATable(e) => "{table_name(e.edition)} isn't a string table, so it wasn't replaced"
-      build.LinkedTable(e) => "{table_name(e.edition)} is a link, so it wasn't replaced"
-      build.UnrecordedNumber(e) =>
-        "{table_name(e.edition)} has message {e.number}, which has to be added to {ledger_name}"
+        "{ProductFile.table(e.edition)} is missing, so there's nothing to take over"
+      build.NotATable(e) =>
+        "{ProductFile.table(e.edition)} isn't a string table, so it wasn't replaced"
+      build.LinkedTable(e) => "{ProductFile.table(e.edition)} is a link, so it wasn't replaced"
+      build.UnrecordedNumber(e) => "{ProductFile.table(e.edition)} has message {e.number}, "
+        + "which has to be added to {ProductFile.ledger}"
       defines.SharedName(e) =>
         "{quote(e.first_key)} and {quote(e.second_key)} would both be named {e.name}"
-      ledger.Unreadable(e) => "{ledger_name}: {e.reason}"
-      ledger.SharedNumber(e) => "{ledger_name}: {e.reason()}"
-      ledger.LostLine(e) =>
-        "{shipped_name} has {quote(e.key)} as number {e.number}, but {ledger_name} doesn't"
+      ledger.Unreadable(e) => "{ProductFile.ledger}: {e.reason}"
+      ledger.SharedNumber(e) => "{ProductFile.ledger}: {e.reason()}"
+      ledger.LostLine(e) => "{ProductFile.shipped} has {quote(e.key)} as number {e.number}, "
+        + "but {ProductFile.ledger} doesn't"
       ledger.OutOfNumbers(e) =>
         "{quote(e.key)} can't have a number, since {max_number} has been given out"
-      takeover.OtherBankSize(e) =>
-        "the bank size is {e.was} in {table_name(e.edition)}, but {e.now} in {settings_name}"
+      takeover.OtherBankSize(e) => "the bank size is {e.was} in {ProductFile.table(e.edition)}, "
+        + "but {e.now} in {ProductFile.settings}"
       takeover.OtherLanguages(e) =>
-        "the languages are {describe_tags(e.was)} in {table_name(e.edition)}, "
-          + "but {describe_tags(e.now)} in {settings_name}"
+        "the languages are {describe_tags(e.was)} in {ProductFile.table(e.edition)}, "
+          + "but {describe_tags(e.now)} in {ProductFile.settings}"
       takeover.OtherText(e) =>
-        "message {e.number} in {e.tag} is {describe(e.was)} in {table_name(e.edition)}, "
+        "message {e.number} in {e.tag} is {describe(e.was)} in {ProductFile.table(e.edition)}, "
           + "but would be {describe(e.now)}"
       string_table.TextTooLong(e) => in_edition(
         e.edition,

@@ -2,6 +2,7 @@
 // changed or the folder is moved, so its files are reached through the open folder.
 
 import io
+import ./product_file { ProductFile }
 
 pub type ProductFolder { path: Path, pub readonly opened: io.Folder }
 
@@ -9,38 +10,37 @@ pub fn ProductFolder.open(path: Path) -> ProductFolder {
   ProductFolder { path, opened: io.Folder.open_to_edit(path) }
 }
 
-// `name` is a file at the top of the folder, or in languages/.
-pub fn ProductFolder.read(self, name: Str) -> List<u8> {
+pub fn ProductFolder.read(self, file: ProductFile) -> List<u8> {
   claim never uses files except [files.read]
   claim if succeeds {
-    (last io.Folder.read(_, file, _) returned got and file == name and got == result)
+    (last io.Folder.read(_, name, _) returned got and name == file.name() and got == result)
       or (last ProductFolder.read_through_link(_, link) returned linked
-        and link == name
+        and link == file
         and linked == result)
   }
 
-  @opened.read(name) catch io.Error { reason: :link, .. } { @read_through_link(name) }
+  @opened.read(file.name()) catch io.Error { reason: :link, .. } { @read_through_link(file) }
 }
 
-// An open folder follows no link, so this has to go by the path. It fails if that has led to a file
-// in any other folder.
-fn ProductFolder.read_through_link(self, name: Str) -> List<u8> {
-  // A link can't lead out of the folder that's written just before the last name.
-  link: Path = if name.strip_prefix("languages/") is some(last) {
-    "{@path}/languages/{last}"
-  } else {
-    "{@path}/{name}"
-  }
+// An open folder follows no link, so this has to go by the folder's path. That may lead to another
+// product by now, so it only reads what it has opened once that's known to be this product's.
+fn ProductFolder.read_through_link(self, file: ProductFile) -> List<u8> {
+  link = file.path_in(@path)
+  target = io.open(link)
+  switched = @opened.error(file.name(), :changed)
 
-  file = io.open(link)
-  target = io.real_path(link)
-  if target.strip_prefix("{io.real_path(@path).trim_suffix("/")}/") is some(inside)
-      and @has(inside, file.stat())
-      and @has("", io.stat(@path)) {
-    return file.read_all()
-  }
+  // This rules out a target outside the folder that the path leads to, as when the path is switched
+  // between these two calls. Only a target that's inside has a name that can be checked.
+  target_name =
+    io.real_path(link).strip_prefix("{io.real_path(@path).trim_suffix("/")}/") else fail switched
 
-  fail @opened.error(name, :changed)
+  // This rules out having opened another product's file, or another of this one's.
+  if not @has(target_name, target.stat()) { fail switched }
+
+  // This rules out having followed another product's link to a file that the two share, as they
+  // might by a hard link. This product's own link may lead somewhere else.
+  if not @has("", io.stat(@path)) { fail switched }
+  target.read_all()
 }
 
 // Whether this very file is at that name in the open folder. "" is the folder itself.
