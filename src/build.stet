@@ -1,14 +1,13 @@
 // One build of a folder: what's read, what's saved, and in which order.
 
-import file_changes { PendingFile, SaveOptions, with_uncommitted_file_in }
+import file_changes { PendingFile }
 import io
-import system { OpenFile }
 import ./catalog { Catalog, Edition, is_edition_of, is_valid }
 import ./comparison { OldSize }
 import ./defines
 import ./ledger { Ledger, SharedNumber, Unreadable, are_recorded, keeps_numbers }
 import ./product_file { ProductFile }
-import ./product_folder { ProductFolder }
+import ./product_folder { ChangedLedger, ProductFolder, was_just_read }
 import ./report
 import ./settings { Settings, parse_settings }
 import ./string_table { StringTable }
@@ -21,17 +20,11 @@ import ./table_outline
 pub type Job = build | takeover | defines
 
 pub data NoLedger {}
-pub data ChangedLedger {}
 pub data BadShippedFile { reason: Text }
 pub data NothingToTakeOver { edition: Text? }
 pub data NotATable { edition: Text? }
 pub data LinkedTable { edition: Text? }
 pub data UnrecordedNumber { edition: Text?, number: Int }
-
-// Whether the latest read was of this file, and gave these bytes.
-spec fn was_just_read(wanted: ProductFile, contents: [u8]) -> Bool {
-  last ProductFolder.read(_, file) returned got and file == wanted and got == contents
-}
 
 // The ledger as a run first read it, and the bytes of its file.
 data LoadedLedger { ledger: Ledger, contents: List<u8> }
@@ -64,7 +57,7 @@ fn check_against_shipped(folder: ProductFolder, ledger: Ledger) {
   claim if succeeds { has_shipped_numbers(ledger) }
 
   // A link to a file that's gone also reads as missing, and mustn't turn the check off.
-  if folder.opened.stat(ProductFile.shipped.name()) is none { return }
+  if not folder.has(:shipped) { return }
   contents = folder.read(:shipped)
   shipped = Ledger.parse(contents) catch problem {
     fail BadShippedFile {
@@ -90,9 +83,7 @@ fn names_to_check(editions: [Edition]) -> List<Text?> {
 
 // Saving refuses a link, but renaming would replace it, and leave its target with the old texts.
 fn refuse_linked_table(folder: ProductFolder, edition: Text?) {
-  if folder.opened.stat(ProductFile.table(edition).name())?.kind == :link {
-    fail LinkedTable { edition }
-  }
+  if folder.is_link(:table(edition)) { fail LinkedTable { edition } }
 }
 
 // Whether every number in a table belongs to some key in the ledger.
@@ -188,98 +179,35 @@ fn write_tables(catalog: Catalog, editions: [Edition]) -> List<StringTable> {
   tables
 }
 
-fn refuse_changed_ledger(folder: ProductFolder, loaded: LoadedLedger) {
-  contents = folder.read(:ledger) catch e {
-    if e.reason is :missing | :is_folder | :changed { fail ChangedLedger {} }
-    fail e
-  }
-
-  if contents != loaded.contents { fail ChangedLedger {} }
-}
-
-// A pull or an editor doesn't take the lock, so the file may have changed since it was loaded.
-fn save_ledger(folder: ProductFolder, loaded: LoadedLedger, ledger: Ledger) {
-  claim before with_uncommitted_file_in(_, file, _, _) { file == ProductFile.ledger.name() }
-  claim before OpenFile.write_at(_, at, contents) {
-    at == 0 and contents == ledger.file_contents().bytes
-  }
-
-  claim before PendingFile.commit_unsynced(_) {
-    OpenFile.write_at returned _
-      and after OpenFile.write_at(_, _, _) returned _ { OpenFile.sync returned _ }
-  }
-
-  claim if succeeds { PendingFile.commit_unsynced returned _ }
-
-  refuse_changed_ledger(folder, loaded)
-  with_uncommitted_file_in(
-    folder.opened,
-    ProductFile.ledger.name(),
-    SaveOptions { mode: 0o666 },
-    draft => {
-      {
-        draft.file.write_at(0, ledger.file_contents())
-        draft.file.sync()
-      } catch reason {
-        fail folder.opened.error(ProductFile.ledger.name(), reason)
-      }
-
-      // Writing can be slow, so it looks again when there's only the rename left to do.
-      refuse_changed_ledger(folder, loaded)
-      draft.commit_unsynced()
-    },
-  )
-}
-
 // If no number is new, the file is left alone, but whoever wrote it may not have synced it.
 fn record_numbers(folder: ProductFolder, loaded: LoadedLedger, ledger: Ledger) {
   claim if succeeds {
     io.Folder.sync(_, "") returned _
-      and (ledger.numbers == loaded.ledger.numbers
-        or (last save_ledger(_, _, saved) returned _ and identical(saved, ledger)))
+      and (ledger.numbers == loaded.ledger.numbers or ProductFolder.replace_ledger returned _)
   }
 
-  claim save_ledger.calls.size <= 1
-  claim before save_ledger(_, _, _) { io.Folder.sync never called }
+  // It's only replaced to add a number, and only if it still has the bytes that were loaded.
+  claim before ProductFolder.replace_ledger(_, was, now) {
+    ledger.numbers != loaded.ledger.numbers
+      and was == loaded.contents
+      and now == ledger.file_contents().bytes
+      and io.Folder.sync never called
+  }
+
+  claim ProductFolder.replace_ledger.calls.size <= 1
   claim if fails ChangedLedger(_) { PendingFile.commit_unsynced never called }
 
   if ledger.numbers == loaded.ledger.numbers {
-    file_changes.sync_reachable(folder.opened, [ProductFile.ledger.name()])
+    folder.sync_file(:ledger)
   } else {
-    save_ledger(folder, loaded, ledger)
+    folder.replace_ledger(loaded.contents, ledger.file_contents())
   }
 
-  folder.opened.sync()
-}
-
-fn save_unchecked(folder: ProductFolder, edition: Edition, bytes: [u8]) {
-  claim before io.Folder.save(_, file, contents, _, _) {
-    file == ProductFile.unchecked(edition.name).name() and contents == bytes
-  }
-
-  claim succeeds == (io.Folder.save returned _)
-
-  folder.opened.save(ProductFile.unchecked(edition.name).name(), bytes)
+  folder.sync_names()
 }
 
 fn check_saved_table(folder: ProductFolder, catalog: Catalog, edition: Edition) -> OldSize {
   comparison.compare(catalog, edition, folder.read(:unchecked(edition.name)))
-}
-
-fn publish(folder: ProductFolder, edition: Edition) {
-  claim before io.Folder.rename(_, from, to, durable, into) {
-    from == ProductFile.unchecked(edition.name).name()
-      and to == ProductFile.table(edition.name).name()
-      and durable
-      and into is none
-  }
-
-  claim succeeds == (io.Folder.rename returned _)
-
-  folder.opened.rename(
-    ProductFile.unchecked(edition.name).name(),
-    ProductFile.table(edition.name).name(),
-  )
 }
 
 spec fn is_listed(edition: Edition) -> Bool {
@@ -310,20 +238,8 @@ fn run_locked(path: Path, job: Job) -> Text? {
   }
 
   // A run keeps every number that the ledger on disk had, for the same message.
-  claim before record_numbers(_, _, now) {
-    last load_ledger returned was and keeps_numbers(was.ledger, now)
-  }
-
-  // Others may change the ledger during a run. So it's only replaced to add a number, and only if
-  // it has just been read again and is as it was.
-  claim before save_ledger(_, _, now) {
-    last load_ledger returned was
-      and keeps_numbers(was.ledger, now)
-      and now.numbers != was.ledger.numbers
-  }
-
-  claim before PendingFile.commit_unsynced(_) {
-    last load_ledger returned was and was_just_read(:ledger, was.contents)
+  claim before record_numbers(_, loaded, now) {
+    last load_ledger returned was and identical(was, loaded) and keeps_numbers(was.ledger, now)
   }
 
   // No build goes on to save anything unless every shipped number still belongs to the same key.
@@ -333,7 +249,7 @@ fn run_locked(path: Path, job: Job) -> Text? {
 
   // No table is written until its numbers are safely recorded. It's the table for what was read,
   // and is within its edition's limit.
-  claim before save_unchecked(_, edition, bytes) {
+  claim before ProductFolder.save_unchecked(_, edition, bytes) {
     is_listed(edition)
       and last translations.read_catalog returned catalog
       and is_table_for(bytes, catalog, edition)
@@ -343,7 +259,7 @@ fn run_locked(path: Path, job: Job) -> Text? {
   }
 
   // A takeover only writes a table that the device can't tell from its edition's last one.
-  claim before save_unchecked(_, edition, bytes) {
+  claim before ProductFolder.save_unchecked(_, edition, bytes) {
     if job is :takeover {
       any ProductFolder.read(_, file) returned last_table {
         file == :table(edition.name) and were_found_alike(last_table, bytes, edition)
@@ -356,12 +272,12 @@ fn run_locked(path: Path, job: Job) -> Text? {
     last translations.read_catalog returned catalog
       and compared == catalog
       and was_just_read(:unchecked(edition.name), bytes)
-      and save_unchecked(_, edition, _) returned _
-      and after save_unchecked(_, _, _) returned _ { ProductFolder.read returned _ }
+      and ProductFolder.save_unchecked(_, edition, _) returned _
+      and after ProductFolder.save_unchecked(_, _, _) returned _ { ProductFolder.read returned _ }
   }
 
   // No edition's last good table is replaced until every edition has passed the comparison.
-  claim before publish(_, edition) {
+  claim before ProductFolder.publish(_, edition) {
     is_listed(edition)
       and last parse_settings returned settings
       and every listed in settings.editions { comparison.compare(_, listed, _) returned _ }
@@ -369,21 +285,25 @@ fn run_locked(path: Path, job: Job) -> Text? {
 
   // Nothing is saved twice, so no file changes after the steps above.
   claim record_numbers.calls.size <= 1
-  claim before save_unchecked(_, edition, _) {
+  claim before ProductFolder.save_unchecked(_, edition, _) {
     comparison.compare never called
-      and save_unchecked never failed
-      and every save_unchecked(_, earlier, _) returned _ { earlier.name != edition.name }
+      and ProductFolder.save_unchecked never failed
+      and every ProductFolder.save_unchecked(_, earlier, _) returned _ {
+        earlier.name != edition.name
+      }
   }
 
   // A build that succeeds has published every table, and one that fails hasn't finished doing so.
   claim if job is not :defines {
     succeeds
       == (last parse_settings returned settings
-        and every edition in settings.editions { publish(_, edition) returned _ })
+        and every edition in settings.editions { ProductFolder.publish(_, edition) returned _ })
   }
 
   // Printing the numbers never writes or replaces a table.
-  claim if job is :defines { save_unchecked never called and publish never called }
+  claim if job is :defines {
+    ProductFolder.save_unchecked never called and ProductFolder.publish never called
+  }
 
   // The folder is locked until this returns, so it never waits for a header to be read.
   claim if job is :defines { io.write_stdout never called }
@@ -408,46 +328,24 @@ fn run_locked(path: Path, job: Job) -> Text? {
     or (fails comparison.Mismatch(_))
     or (fails comparison.StrayNumber(_))
     or ((record_numbers never called or record_numbers failed ChangedLedger {})
-      and save_unchecked never called
-      and publish never called)
+      and ProductFolder.save_unchecked never called
+      and ProductFolder.publish never called)
 
   // A path may lead elsewhere at any moment, so files are only changed in the one folder that was
   // opened.
   claim io.Folder.open_to_edit.calls.size <= 1
   claim never uses files except [
     files.read,
-    io.Folder.open_to_edit,
-    io.Folder.lock,
-    io.Folder.sync,
-    io.Folder.save,
-    io.Folder.rename,
-    file_changes.sync_reachable,
-    with_uncommitted_file_in,
-    OpenFile.write_at,
-    OpenFile.sync,
-    PendingFile.commit_unsynced,
+    ProductFolder.open,
+    ProductFolder.sync_file,
+    ProductFolder.sync_names,
+    ProductFolder.replace_ledger,
+    ProductFolder.save_unchecked,
+    ProductFolder.publish,
   ]
-
-  // Files are only changed by those three steps, each in the one way that its own claims describe.
-  claim never uses files except [
-    files.read,
-    io.Folder.open_to_edit,
-    io.Folder.lock,
-    io.Folder.sync,
-    file_changes.sync_reachable,
-    save_ledger,
-    save_unchecked,
-    publish,
-  ]
-  claim never uses save_ledger except [record_numbers]
-  claim never uses with_uncommitted_file_in except [save_ledger]
-  claim never uses io.Folder.save except [save_unchecked]
-  claim never uses io.Folder.rename except [publish]
+  claim never uses ProductFolder.replace_ledger except [record_numbers]
 
   folder = ProductFolder.open(path)
-
-  // Two builds at once could each give the next number to a different message.
-  _lock = folder.opened.lock()
   settings = parse_settings(folder.read(:settings))
   editions = settings.editions
   loaded = load_ledger(folder)
@@ -484,12 +382,15 @@ fn run_locked(path: Path, job: Job) -> Text? {
 
   record_numbers(folder, loaded, ledger)
   for at, edition in editions {
-    invariant every done in 0..at { save_unchecked(_, editions[done], _) returned _ }
-    invariant every save_unchecked(_, earlier, _) returned _ {
+    invariant every done in 0..at {
+      ProductFolder.save_unchecked(_, editions[done], _) returned _
+    }
+
+    invariant every ProductFolder.save_unchecked(_, earlier, _) returned _ {
       every later in at..editions.size { earlier.name != editions[later].name }
     }
 
-    save_unchecked(folder, edition, written[at].bytes)
+    folder.save_unchecked(edition, written[at].bytes)
   }
 
   for at, edition in editions {
@@ -501,10 +402,12 @@ fn run_locked(path: Path, job: Job) -> Text? {
   }
 
   for at, edition in editions {
-    invariant every done in 0..at { publish(_, editions[done]) returned _ }
-    invariant every later in at..editions.size { publish(_, editions[later]) never returned _ }
+    invariant every done in 0..at { ProductFolder.publish(_, editions[done]) returned _ }
+    invariant every later in at..editions.size {
+      ProductFolder.publish(_, editions[later]) never returned _
+    }
 
-    publish(folder, edition)
+    folder.publish(edition)
   }
 
   none

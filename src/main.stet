@@ -12,6 +12,7 @@ import ./comparison
 import ./defines
 import ./ledger
 import ./product_file { ProductFile }
+import ./product_folder
 import ./settings
 import ./string_table
 import ./takeover
@@ -83,7 +84,7 @@ fn main() -> u8 {
       settings.BadSettings(e) => "{ProductFile.settings}: {e.reason}"
       translations.BadTranslations(e) => "{ProductFile.language(e.tag)}: {e.reason}"
       build.NoLedger(_) => "{ProductFile.ledger} is missing. {no_ledger_advice}"
-      build.ChangedLedger(_) =>
+      product_folder.ChangedLedger(_) =>
         "{ProductFile.ledger} has changed or gone since it was read, so run again"
       build.BadShippedFile(e) => "{ProductFile.shipped}: {e.reason}"
       build.NothingToTakeOver(e) =>
