@@ -1,168 +1,23 @@
 // One build of a folder: what's read, what's saved, and in which order.
 
-import file_changes { PendingFile }
 import io
 import ./catalog { Catalog, Edition, is_edition_of, is_valid }
 import ./comparison { OldSize }
 import ./defines
-import ./ledger { Ledger, SharedNumber, Unreadable, are_recorded, keeps_numbers }
-import ./product_file { ProductFile }
+import ./last_tables { check_against_last_tables, load_tables_to_take_over, refuse_linked_tables }
+import ./ledger { are_recorded, keeps_numbers }
+import ./ledger_file { load_ledger, record_numbers }
 import ./product_folder { ChangedLedger, ProductFolder, was_just_read }
 import ./report
-import ./settings { Settings, parse_settings }
+import ./settings { parse_settings }
+import ./shipped { check_against_shipped, has_shipped_numbers }
 import ./string_table { StringTable }
-import ./table_format { has_languages, header_of, is_table, is_table_for, number_at }
+import ./table_format { header_of, is_table_for }
 import ./takeover { were_found_alike }
 import ./translations
-import ./table_outline
 
 // `defines` is a build that ends once the messages have their numbers, and prints those.
 pub type Job = build | takeover | defines
-
-pub data NoLedger {}
-pub data BadShippedFile { reason: Text }
-pub data NothingToTakeOver { edition: Text? }
-pub data NotATable { edition: Text? }
-pub data LinkedTable { edition: Text? }
-pub data UnrecordedNumber { edition: Text?, number: Int }
-
-// The ledger as a run first read it, and the bytes of its file.
-data LoadedLedger { ledger: Ledger, contents: List<u8> }
-
-// A missing ledger isn't an empty one, since starting again would give out shipped numbers.
-fn load_ledger(folder: ProductFolder) -> LoadedLedger {
-  claim if succeeds {
-    last Ledger.parse(result.contents) returned parsed
-      and identical(parsed, result.ledger)
-      and was_just_read(:ledger, result.contents)
-  }
-
-  contents = folder.read(:ledger) catch io.Error { reason: :missing, .. } { fail NoLedger {} }
-  LoadedLedger { ledger: Ledger.parse(contents), contents }
-}
-
-// Whether the ledger has every number in shipped.json under the same key, or there's no such file.
-spec fn has_shipped_numbers(ledger: Ledger) -> Bool {
-  (any Ledger.parse(contents) returned shipped {
-    keeps_numbers(shipped, ledger)
-      and any ProductFolder.read(_, file) returned got { file == :shipped and got == contents }
-  })
-    or any io.Folder.stat(_, name) returned found {
-      name == ProductFile.shipped.name() and found is none
-    }
-}
-
-// A table has no keys, so only the last release's ledger can show that a number has changed hands.
-fn check_against_shipped(folder: ProductFolder, ledger: Ledger) {
-  claim if succeeds { has_shipped_numbers(ledger) }
-
-  // A link to a file that's gone also reads as missing, and mustn't turn the check off.
-  if not folder.has(:shipped) { return }
-  contents = folder.read(:shipped)
-  shipped = Ledger.parse(contents) catch problem {
-    fail BadShippedFile {
-      reason: match problem {
-        Unreadable(e) => e.reason
-        SharedNumber(e) => e.reason()
-      },
-    }
-  }
-
-  if ledger.lowest_lost_line(shipped) is some(lost) { fail lost }
-}
-
-// The editions whose last tables are checked. A strings.bin from before there were any has shipped
-// too.
-fn names_to_check(editions: [Edition]) -> List<Text?> {
-  claim result.has(none) and every edition in editions { result.has(edition.name) }
-
-  var names = editions.map(edition => copy edition.name)
-  names.push_unique(none)
-  names
-}
-
-// Saving refuses a link, but renaming would replace it, and leave its target with the old texts.
-fn refuse_linked_table(folder: ProductFolder, edition: Text?) {
-  if folder.is_link(:table(edition)) { fail LinkedTable { edition } }
-}
-
-// Whether every number in a table belongs to some key in the ledger.
-spec fn has_numbers_of(ledger: Ledger, bytes: [u8]) -> Bool {
-  every at in 0..header_of(bytes).messages {
-    any _, number in ledger.numbers { number == number_at(bytes, at) }
-  }
-}
-
-// The table that's about to be replaced shows which numbers are in use. If the ledger lacks one,
-// as after a bad merge or a takeover from the old writer, a new message might be given it.
-fn check_against_last_table(folder: ProductFolder, edition: Text?, ledger: Ledger) {
-  claim if succeeds {
-    (last ProductFolder.read(_, file) returned bytes
-        and file == :table(edition)
-        and is_table(bytes)
-        and has_numbers_of(ledger, bytes))
-      or any ProductFolder.read(_, file) failed problem {
-        file == :table(edition) and problem.reason is :missing
-      }
-  }
-
-  bytes = folder.read(:table(edition)) catch io.Error { reason: :missing, .. } { return }
-  outline = table_outline.outline_of(bytes) else fail NotATable { edition }
-  recorded = Set.of(ledger.numbers.values().map(number => Int(number)))
-  for number in outline.numbers {
-    if not recorded.has(number) { fail UnrecordedNumber { edition, number } }
-  }
-}
-
-// Whether this ledger has passed the check against an edition's last table.
-spec fn was_checked(edition: Text?, ledger: Ledger) -> Bool {
-  any check_against_last_table(_, name, checked) returned _ {
-    name == edition and identical(checked, ledger)
-  }
-}
-
-fn check_against_last_tables(folder: ProductFolder, editions: [Edition], ledger: Ledger) {
-  claim if succeeds {
-    was_checked(none, ledger) and every edition in editions { was_checked(edition.name, ledger) }
-  }
-
-  for name in names_to_check(editions) { check_against_last_table(folder, name, ledger) }
-}
-
-// Whether these bytes were read from the edition's last table, and have its bank size and tags.
-spec fn is_last_table(edition: Edition, bytes: [u8]) -> Bool {
-  header_of(bytes).bank_size == edition.bank_size
-    and has_languages(bytes, edition.languages)
-    and any ProductFolder.read(_, file) returned got {
-      file == :table(edition.name) and got == bytes
-    }
-}
-
-// The settings are checked before any text is read, or a bank size that's too small would be
-// reported as a text that's too long.
-fn load_table_to_take_over(folder: ProductFolder, edition: Edition) -> List<u8> {
-  proved require every language in edition.languages { language.tag.size < 16 }
-  claim if succeeds { is_last_table(edition, result) }
-
-  bytes = folder.read(:table(edition.name)) catch io.Error { reason: :missing, .. } {
-    fail NothingToTakeOver { edition: edition.name }
-  }
-
-  outline = table_outline.outline_of(bytes) else fail NotATable { edition: edition.name }
-  takeover.check_settings(outline, edition)
-  bytes
-}
-
-fn load_tables_to_take_over(folder: ProductFolder, settings: Settings) -> List<List<u8>> {
-  claim if succeeds {
-    result.size == settings.editions.size
-      and every at, edition in settings.editions { is_last_table(edition, result[at]) }
-  }
-
-  var tables = List<List<u8>>()
-  for edition in settings.editions { tables.push(load_table_to_take_over(folder, edition)) }
-  tables
-}
 
 fn write_tables(catalog: Catalog, editions: [Edition]) -> List<StringTable> {
   proved require is_valid(catalog)
@@ -177,33 +32,6 @@ fn write_tables(catalog: Catalog, editions: [Edition]) -> List<StringTable> {
   var tables = List<StringTable>()
   for edition in editions { tables.push(string_table.write(catalog, edition)) }
   tables
-}
-
-// If no number is new, the file is left alone, but whoever wrote it may not have synced it.
-fn record_numbers(folder: ProductFolder, loaded: LoadedLedger, ledger: Ledger) {
-  claim if succeeds {
-    io.Folder.sync(_, "") returned _
-      and (ledger.numbers == loaded.ledger.numbers or ProductFolder.replace_ledger returned _)
-  }
-
-  // It's only replaced to add a number, and only if it still has the bytes that were loaded.
-  claim before ProductFolder.replace_ledger(_, was, now) {
-    ledger.numbers != loaded.ledger.numbers
-      and was == loaded.contents
-      and now == ledger.file_contents().bytes
-      and io.Folder.sync never called
-  }
-
-  claim ProductFolder.replace_ledger.calls.size <= 1
-  claim if fails ChangedLedger(_) { PendingFile.commit_unsynced never called }
-
-  if ledger.numbers == loaded.ledger.numbers {
-    folder.sync_file(:ledger)
-  } else {
-    folder.replace_ledger(loaded.contents, ledger.file_contents())
-  }
-
-  folder.sync_names()
 }
 
 fn check_saved_table(folder: ProductFolder, catalog: Catalog, edition: Edition) -> OldSize {
@@ -351,7 +179,7 @@ fn run_locked(path: Path, job: Job) -> Text? {
   loaded = load_ledger(folder)
   last_ledger = loaded.ledger
   check_against_shipped(folder, last_ledger)
-  for name in names_to_check(editions) { refuse_linked_table(folder, name) }
+  refuse_linked_tables(folder, editions)
   taken_over = if job is :takeover { load_tables_to_take_over(folder, settings) } else { none }
   if job is not :takeover { check_against_last_tables(folder, editions, last_ledger) }
 

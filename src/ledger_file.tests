@@ -1,7 +1,6 @@
 // Whole runs that read numbers.json and add to it, even while others change it.
 
 import file_details
-import io
 import json
 import server/scenarios { CommandResult, read_file, remove_file, run_command, write_file }
 import ./catalog { Wording }

@@ -10,10 +10,13 @@ import ./build
 import ./catalog { max_number }
 import ./comparison
 import ./defines
+import ./last_tables
 import ./ledger
+import ./ledger_file
 import ./product_file { ProductFile }
 import ./product_folder
 import ./settings
+import ./shipped
 import ./string_table
 import ./takeover
 import ./translations
@@ -83,16 +86,17 @@ fn main() -> u8 {
       comparison.StrayNumber(e) => return stop(:tables_differ, describe_stray(e))
       settings.BadSettings(e) => "{ProductFile.settings}: {e.reason}"
       translations.BadTranslations(e) => "{ProductFile.language(e.tag)}: {e.reason}"
-      build.NoLedger(_) => "{ProductFile.ledger} is missing. {no_ledger_advice}"
+      ledger_file.NoLedger(_) => "{ProductFile.ledger} is missing. {no_ledger_advice}"
       product_folder.ChangedLedger(_) =>
         "{ProductFile.ledger} has changed or gone since it was read, so run again"
-      build.BadShippedFile(e) => "{ProductFile.shipped}: {e.reason}"
-      build.NothingToTakeOver(e) =>
+      shipped.BadShippedFile(e) => "{ProductFile.shipped}: {e.reason}"
+      last_tables.NothingToTakeOver(e) =>
         "{ProductFile.table(e.edition)} is missing, so there's nothing to take over"
-      build.NotATable(e) =>
+      last_tables.NotATable(e) =>
         "{ProductFile.table(e.edition)} isn't a string table, so it wasn't replaced"
-      build.LinkedTable(e) => "{ProductFile.table(e.edition)} is a link, so it wasn't replaced"
-      build.UnrecordedNumber(e) => "{ProductFile.table(e.edition)} has message {e.number}, "
+      last_tables.LinkedTable(e) =>
+        "{ProductFile.table(e.edition)} is a link, so it wasn't replaced"
+      last_tables.UnrecordedNumber(e) => "{ProductFile.table(e.edition)} has message {e.number}, "
         + "which has to be added to {ProductFile.ledger}"
       defines.SharedName(e) =>
         "{quote(e.first_key)} and {quote(e.second_key)} would both be named {e.name}"

@@ -1,7 +1,6 @@
 // Whole runs that check the ledger against shipped.json.
 
 import file_details
-import io
 import server/scenarios { CommandResult, read_file, remove_file, run_command, write_file }
 import ./main { with_product }
 import ./tool { Sample, defines_command, expect_refusal, kettle, on_device, saved_state }
