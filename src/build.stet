@@ -1,46 +1,20 @@
 // One build of a folder: what's read, what's saved, and in which order.
 
 import io
-import ./catalog { Catalog, Edition, is_edition_of, is_valid }
-import ./comparison { OldSize }
+import ./comparison
 import ./defines
 import ./last_tables { check_against_last_tables, load_tables_to_take_over, refuse_linked_tables }
 import ./ledger { are_recorded, keeps_numbers }
 import ./ledger_file { load_ledger, record_numbers }
 import ./product_folder { ChangedLedger, ProductFolder, was_just_read }
-import ./report
+import ./publishing { are_tables_for, make_tables, publish_tables }
 import ./settings { parse_settings }
 import ./shipped { check_against_shipped, has_shipped_numbers }
-import ./string_table { StringTable }
-import ./table_format { header_of, is_table_for }
 import ./takeover { were_found_alike }
 import ./translations
 
 // `defines` is a build that ends once the messages have their numbers, and prints those.
 pub type Job = build | takeover | defines
-
-fn write_tables(catalog: Catalog, editions: [Edition]) -> List<StringTable> {
-  proved require is_valid(catalog)
-  proved require every edition in editions { is_edition_of(edition, catalog.languages) }
-  claim if succeeds {
-    result.size == editions.size and every at, edition in editions {
-      is_table_for(result[at].bytes, catalog, edition)
-        and header_of(result[at].bytes).banks <= edition.max_banks
-    }
-  }
-
-  var tables = List<StringTable>()
-  for edition in editions { tables.push(string_table.write(catalog, edition)) }
-  tables
-}
-
-fn check_saved_table(folder: ProductFolder, catalog: Catalog, edition: Edition) -> OldSize {
-  comparison.compare(catalog, edition, folder.read(:unchecked(edition.name)))
-}
-
-spec fn is_listed(edition: Edition) -> Bool {
-  last parse_settings returned settings and settings.editions.has(edition)
-}
 
 // Does all of a job that needs the folder's lock. For `defines`, it returns the header to print.
 fn run_locked(path: Path, job: Job) -> Text? {
@@ -75,16 +49,18 @@ fn run_locked(path: Path, job: Job) -> Text? {
     has_shipped_numbers(now) and last load_ledger returned was and has_shipped_numbers(was.ledger)
   }
 
-  // No table is written until its numbers are safely recorded. It's the table for what was read,
-  // and is within its edition's limit.
-  claim before ProductFolder.save_unchecked(_, edition, bytes) {
-    is_listed(edition)
-      and last translations.read_catalog returned catalog
-      and is_table_for(bytes, catalog, edition)
-      and header_of(bytes).banks <= edition.max_banks
+  // No table is saved until its numbers are safely recorded, and it's the table for what was read.
+  claim before publish_tables(_, catalog, editions, tables) {
+    last parse_settings returned settings
+      and editions == settings.editions
+      and last translations.read_catalog returned read
+      and catalog == read
+      and are_tables_for(tables, catalog, editions)
       and last record_numbers(_, _, recorded) returned _
       and are_recorded(catalog.messages, recorded)
   }
+
+  claim record_numbers.calls.size <= 1 and publish_tables.calls.size <= 1
 
   // A takeover only writes a table that the device can't tell from its edition's last one.
   claim before ProductFolder.save_unchecked(_, edition, bytes) {
@@ -93,32 +69,6 @@ fn run_locked(path: Path, job: Job) -> Text? {
         file == :table(edition.name) and were_found_alike(last_table, bytes, edition)
       }
     }
-  }
-
-  // The comparison is given what was read, and the table that was saved, as it's read back.
-  claim before comparison.compare(compared, edition, bytes) {
-    last translations.read_catalog returned catalog
-      and compared == catalog
-      and was_just_read(:unchecked(edition.name), bytes)
-      and ProductFolder.save_unchecked(_, edition, _) returned _
-      and after ProductFolder.save_unchecked(_, _, _) returned _ { ProductFolder.read returned _ }
-  }
-
-  // No edition's last good table is replaced until every edition has passed the comparison.
-  claim before ProductFolder.publish(_, edition) {
-    is_listed(edition)
-      and last parse_settings returned settings
-      and every listed in settings.editions { comparison.compare(_, listed, _) returned _ }
-  }
-
-  // Nothing is saved twice, so no file changes after the steps above.
-  claim record_numbers.calls.size <= 1
-  claim before ProductFolder.save_unchecked(_, edition, _) {
-    comparison.compare never called
-      and ProductFolder.save_unchecked never failed
-      and every ProductFolder.save_unchecked(_, earlier, _) returned _ {
-        earlier.name != edition.name
-      }
   }
 
   // A build that succeeds has published every table, and one that fails hasn't finished doing so.
@@ -172,6 +122,8 @@ fn run_locked(path: Path, job: Job) -> Text? {
     ProductFolder.publish,
   ]
   claim never uses ProductFolder.replace_ledger except [record_numbers]
+  claim never uses ProductFolder.save_unchecked except [publish_tables]
+  claim never uses ProductFolder.publish except [publish_tables]
 
   folder = ProductFolder.open(path)
   settings = parse_settings(folder.read(:settings))
@@ -193,7 +145,7 @@ fn run_locked(path: Path, job: Job) -> Text? {
     return header
   }
 
-  written = write_tables(catalog, editions)
+  written = make_tables(catalog, editions)
 
   // A takeover has to name its first difference, so it only looks for a missing line after that.
   if taken_over is some(last_tables) {
@@ -209,35 +161,7 @@ fn run_locked(path: Path, job: Job) -> Text? {
   }
 
   record_numbers(folder, loaded, ledger)
-  for at, edition in editions {
-    invariant every done in 0..at {
-      ProductFolder.save_unchecked(_, editions[done], _) returned _
-    }
-
-    invariant every ProductFolder.save_unchecked(_, earlier, _) returned _ {
-      every later in at..editions.size { earlier.name != editions[later].name }
-    }
-
-    folder.save_unchecked(edition, written[at].bytes)
-  }
-
-  for at, edition in editions {
-    invariant every done in 0..at { comparison.compare(_, editions[done], _) returned _ }
-
-    if at > 0 { io.write_stdout("\n") }
-    io.write_stdout(report.space(catalog, edition, written[at]))
-    io.write_stdout(report.agreement(catalog, edition, check_saved_table(folder, catalog, edition)))
-  }
-
-  for at, edition in editions {
-    invariant every done in 0..at { ProductFolder.publish(_, editions[done]) returned _ }
-    invariant every later in at..editions.size {
-      ProductFolder.publish(_, editions[later]) never returned _
-    }
-
-    folder.publish(edition)
-  }
-
+  publish_tables(folder, catalog, editions, written)
   none
 }
 
