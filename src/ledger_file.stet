@@ -39,6 +39,11 @@ pub fn record_numbers(folder: ProductFolder, loaded: LoadedLedger, ledger: Ledge
 
   claim ProductFolder.replace_ledger.calls.size <= 1
   claim if fails ChangedLedger(_) { PendingFile.commit_unsynced never called }
+  claim never uses files except [
+    ProductFolder.replace_ledger,
+    ProductFolder.sync_file,
+    ProductFolder.sync_names,
+  ]
 
   if ledger.numbers == loaded.ledger.numbers {
     folder.sync_file(:ledger)

@@ -6,10 +6,10 @@ import io
 import json { quote }
 import system
 import ./banks
-import ./build
 import ./catalog { max_number }
 import ./comparison
 import ./defines
+import ./jobs
 import ./last_tables
 import ./ledger
 import ./ledger_file
@@ -21,8 +21,8 @@ import ./string_table
 import ./takeover
 import ./translations
 
-// With this, the claims on `build.run` cover every file that's changed.
-claim never uses files except [build.run]
+// With this, the claims on `jobs.run` cover every file that's changed.
+claim never uses files except [jobs.run]
 
 // Writes FOLDER/strings.bin, or strings-NAME.bin for each edition, prints a space report, and
 // checks each table with the old C code.
@@ -71,7 +71,7 @@ const no_ledger_advice = "Restore it, or if nothing has ever shipped, create it 
 
 fn main() -> u8 {
   options = cli.read<Options>("strtab") catch e { return cli.report(e) }
-  job: build.Job = if options.defines {
+  job: jobs.Job = if options.defines {
     :defines
   } else if options.takeover {
     :takeover
@@ -79,7 +79,7 @@ fn main() -> u8 {
     :build
   }
 
-  build.run(options.folder.path(), job) catch failure {
+  jobs.run(options.folder.path(), job) catch failure {
     message = match failure {
       io.Error(e) => return stop(:file_error, e.unquoted())
       comparison.Mismatch(e) => return stop(:tables_differ, describe_mismatch(e))

@@ -68,6 +68,7 @@ pub fn publish_tables(
 
   // If it succeeds, it has published every table, and if it fails, it hasn't finished doing so.
   claim succeeds == every edition in editions { ProductFolder.publish(_, edition) returned _ }
+  claim never uses files except [files.read, ProductFolder.save_unchecked, ProductFolder.publish]
 
   for at, edition in editions {
     invariant every done in 0..at {
