@@ -131,8 +131,8 @@ Here "the table" is strings.bin, or each edition's table.
 - **Numbers.** A build never removes or changes a line of the ledger that it read, and no two keys
   have the same number. The ledger is only replaced to add a number, and only if the run's latest
   read was of that file and found it unchanged. The new table's numbers are in the ledger before the
-  table is saved. A saved ledger reads back the same, which relies on a check at every save that it
-  has no half of a surrogate pair. Nothing is saved if strings.bin or a listed edition's last table
+  table is saved. A saved ledger reads back the same.
+  Nothing is saved if strings.bin or a listed edition's last table
   has a number that the ledger lacks, or isn't the size that its header says.
 - **Shipped numbers.** If shipped.json is there, nothing is saved unless the ledger has every one of
   its numbers under the same key.

@@ -103,13 +103,25 @@ pub fn Ledger.number_for(edit self, key: Str) -> Number {
 }
 
 // The file is a JSON object that gives each key's number.
+fn written(numbers: Map<Text, Number>) -> Text { json.pretty(json.encode(numbers)) + "\n" }
+
+pub fn Ledger.file_contents(self) -> Text { written(@numbers) }
+
+// Whether these are the very bytes that would be saved for the numbers that they hold.
+fn is_as_written(contents: [u8]) -> Bool {
+  numbers = json.decode_saved<Map<Text, Number>>(contents) catch _ { return false }
+  written(numbers).bytes == contents
+}
+
 pub fn Ledger.parse(contents: [u8]) -> Ledger {
   claim if succeeds {
     json.decode_saved<Map<Text, Number>>(contents) returns numbers and result.numbers == numbers
   }
 
-  // `decode_saved` would read it as U+FFFD, which makes another key.
-  if json.has_lone_surrogate(contents) {
+  // `decode_saved` would read it as U+FFFD, which makes another key. A file that's just as we'd
+  // write it hides no other key. Ours never have such a half, but `json.pretty` doesn't claim that,
+  // so it's the second test that lets `reads_back` be proved.
+  if json.has_lone_surrogate(contents) and not is_as_written(contents) {
     fail Unreadable { reason: "has half of a surrogate pair" }
   }
 
@@ -120,20 +132,10 @@ pub fn Ledger.parse(contents: [u8]) -> Ledger {
   Ledger.of(numbers)
 }
 
-pub fn Ledger.file_contents(self) -> Text {
-  contents = json.pretty(json.encode(@numbers)) + "\n"
-
-  // `reads_back` needs this, and `json.pretty` doesn't claim it.
-  if json.has_lone_surrogate(contents) {
-    panic("the ledger was written with half of a surrogate pair")
-  }
-
-  contents
-}
-
 // The next build reads back exactly the numbers that this one saved.
 pub proof fn reads_back(ledger: Ledger) {
-  claim if ledger.file_contents() returns contents {
-    Ledger.parse(contents.bytes).numbers == ledger.numbers
-  }
+  claim Ledger.parse(ledger.file_contents().bytes).numbers == ledger.numbers
+
+  // The Map that's read has the same entries in the same order, so it's written the same way.
+  maps_go_by_entries()
 }

@@ -68,3 +68,30 @@ test "a ledger reads a key exactly as a language's file does, or refuses it too"
 
   expect Ledger.parse(contents).numbers == strictly
 }
+
+// Parts of a key as it's held. Some are escaped when it's saved, and some only look like escapes.
+table Awkward | text: Str {
+  backslash   | `\`
+  high_half   | "ud83d"
+  low_half    | "uDE00"
+  quote       | `"`
+  control     | "\u{1}"
+  replacement | "\u{fffd}"
+  emoji       | "😀"
+  punctuation | `: {,`
+}
+
+type AwkwardKey = List<Awkward> where it.size <= 6
+
+// So every file that has such a half is refused.
+test "a saved ledger never has half a surrogate pair" (keys: List<AwkwardKey>) {
+  var ledger = Ledger.empty()
+  for key in keys { _ = ledger.number_for(key.map(part => part.text).join("")) }
+  expect not json.has_lone_surrogate(ledger.file_contents())
+  expect Ledger.parse(ledger.file_contents()) == ledger
+}
+
+test "half a surrogate pair is refused in a file that's laid out as ours are" {
+  contents = ledger_of([("t\u{fffd}r", 1)]).file_contents().replace("\u{fffd}", `\udcfc`)
+  expect Ledger.parse(contents) fails Unreadable { reason: "has half of a surrogate pair" }
+}
