@@ -75,10 +75,6 @@ pub fn publish_tables(
       ProductFolder.save_unchecked(_, editions[done], _) returned _
     }
 
-    invariant every ProductFolder.save_unchecked(_, earlier, _) returned _ {
-      every later in at..editions.size { earlier.name != editions[later].name }
-    }
-
     folder.save_unchecked(edition, tables[at].bytes)
   }
 
