@@ -56,26 +56,28 @@ A run is a build, a takeover or a run of `--defines`. A table is strings.bin, or
 - A last table that's longer or shorter than its header says isn't a table, so the run is refused.
 - If only sharing makes the messages fit, the old writer writes them in several parts, and the new
   table is compared with each.
-- A build that isn't refused, but fails, may have recorded new numbers, and may leave unchecked files
-  behind for the next build to replace.
+- A build that isn't refused, but fails, may have recorded new numbers, and may leave unchecked
+  files behind for the next build to replace.
 - If the report can't be printed, as after `| head`, the build fails and keeps the last good table.
-- If an edition fails the comparison, the report stops there. Every edition's unchecked file is left.
+- If an edition fails the comparison, the report stops there. Every edition's unchecked file is
+  left.
 - A table is a new file after each build, and doesn't keep the last one's permissions.
 - An edition's file has its name in the case that strtab.json gives it.
 - A takeover doesn't compare the texts of a strings.bin that's left over from before the editions.
 
 ### The header
-- A removed message's name is free, so a new key that gives the same name takes it, with a new number.
+- A removed message's name is free, so a new key that gives the same name takes it, with a new
+  number.
 - If the header can't be printed, the run fails, and any new numbers stay recorded.
 
 ### Links
 - The files that a build writes can't be symbolic links, so link to strings.bin and not from it. A
   table that's a link is refused by every run. numbers.json can be a link until a message is new.
-- A file that's only read can be a link to a file inside the folder, or for a language's file, inside
-  languages/. Any other link fails with exit 2. So does a file's link that leaves and comes back,
-  such as `../languages/en.json`, though one that gives an absolute path is followed.
-- A shipped.json that's a link to a missing file fails with exit 2. One that's a link to numbers.json
-  protects nothing.
+- A file that's only read can be a link to a file inside the folder, or for a language's file,
+  inside languages/. Any other link fails with exit 2. So does a file's link that leaves and comes
+  back, such as `../languages/en.json`, though one that gives an absolute path is followed.
+- A shipped.json that's a link to a missing file fails with exit 2. One that's a link to
+  numbers.json protects nothing.
 - A run begins when it opens the folder, which is before it waits for its turn.
 
 ### Which refusal is named
